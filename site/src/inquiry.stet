@@ -1,0 +1,106 @@
+// The answers given so far, and the suspects that they leave. Only the answers are kept. The
+// suspects are worked out from them each time, so the two can't drift apart.
+import ./key { Sign, Test, sign_of }
+import ./rig { Fault }
+
+// `seen` is none if the puppeteer couldn't tell.
+pub data Answer { key test: Test, seen: Sign? }
+
+pub fn Answer.rules_out(self, fault: Fault) -> Bool {
+  @seen is some(sign) and sign != sign_of(@test, fault)
+}
+
+pub type Inquiry { pub readonly answers: List<Answer> }
+  // No test has two answers.
+  claim every later in 0..@answers.size {
+    every earlier in 0..later { @answers[earlier].test != @answers[later].test }
+  }
+
+pub fn Inquiry.new() -> Inquiry {
+  claim every fault: Fault { result.is_in_play(fault) }
+
+  Inquiry { answers: [] }
+}
+
+pub fn Inquiry.has_answered(self, test: Test) -> Bool {
+  @answers.any(answer => answer.test == test)
+}
+
+pub fn Inquiry.is_in_play(self, fault: Fault) -> Bool {
+  not @answers.any(answer => answer.rules_out(fault))
+}
+
+pub fn Inquiry.suspects(self) -> List<Fault> {
+  // A fault stays in play exactly as long as it fits every answer given.
+  claim every fault: Fault {
+    result.has(fault) == (every answer in @answers {
+      answer.seen is none or answer.seen == sign_of(answer.test, fault)
+    })
+  }
+
+  Fault.all.filter(fault => @is_in_play(fault))
+}
+
+// A second answer to the same test is ignored, until the first has been taken back.
+pub fn Inquiry.give(edit self, answer: Answer) {
+  claim if old @has_answered(answer.test) {
+    @answers == old @answers
+  } else {
+    @answers == old @answers + [answer]
+  }
+
+  // Answering that you can't tell rules nothing out.
+  claim if answer.seen is none {
+    every fault: Fault { @suspects().has(fault) == (old self).suspects().has(fault) }
+  }
+
+  if not @has_answered(answer.test) { @answers.push(answer) }
+}
+
+// The faults that are out of play because of this test's answer, and no other.
+pub fn Inquiry.cleared_only_by(self, test: Test) -> List<Fault> {
+  claim every fault: Fault {
+    result.has(fault) == (not @is_in_play(fault) and @fits_all_but(test, fault))
+  }
+
+  Fault.all.filter(fault => not @is_in_play(fault) and @fits_all_but(test, fault))
+}
+
+fn Inquiry.fits_all_but(self, test: Test, fault: Fault) -> Bool {
+  @answers.all(answer => answer.test == test or not answer.rules_out(fault))
+}
+
+pub fn Inquiry.take_back(edit self, test: Test) {
+  claim @answers == (old @answers).filter(answer => answer.test != test)
+
+  // Taking back an answer restores just the suspects that it removed.
+  claim every fault: Fault {
+    @suspects().has(fault)
+      == ((old self).suspects().has(fault) or (old self).cleared_only_by(test).has(fault))
+  }
+
+  @answers.retain(answer => answer.test != test)
+  prove every fault: Fault { @is_in_play(fault) == (old self).fits_all_but(test, fault) }
+}
+
+fn given_and_taken_back(before: Inquiry, answer: Answer) -> Inquiry {
+  var inquiry = before
+  inquiry.give(answer)
+  inquiry.take_back(answer.test)
+  inquiry
+}
+
+pub proof fn taking_back_undoes_giving(before: Inquiry, answer: Answer) {
+  require not before.has_answered(answer.test)
+  claim given_and_taken_back(before, answer).answers == before.answers
+}
+
+// The harm to avoid is mending the wrong string. Someone who reports only what they see, or that
+// they can't tell, never has the real fault cleared.
+pub proof fn the_real_fault_is_never_cleared(inquiry: Inquiry, real: Fault) {
+  require every answer in inquiry.answers {
+    if answer.seen is some(sign) { sign == sign_of(answer.test, real) }
+  }
+
+  claim inquiry.suspects().has(real)
+}

@@ -1,0 +1,40 @@
+pub fn answered(answers: [(Test, Sign?)]) -> Inquiry {
+  var inquiry = Inquiry()
+  for (test, seen) in answers { inquiry.give(Answer { test, seen }) }
+  inquiry
+}
+
+const knee_faults: List<Fault> = [
+  :left_knee_slack, :left_knee_snapped, :right_knee_slack, :right_knee_snapped,
+]
+
+test "each answer narrows the suspects" {
+  expect Inquiry().suspects().size == 14
+  expect answered([(:hang, :foot_drags)]).suspects() == knee_faults
+  expect answered([(:hang, :foot_drags), (:left_step, :neither)]).suspects() == [:left_knee_snapped]
+}
+
+test "answers that disagree leave no suspect" {
+  expect answered([(:hang, :foot_drags), (:left_step, :right_high)]).suspects().is_empty()
+}
+
+test "a second answer to a test is ignored" {
+  expect answered([(:hang, :foot_drags), (:hang, :hand_low)]).suspects() == knee_faults
+}
+
+test "taking back an early answer leaves out what a later one also rules out" {
+  var inquiry = answered([(:hang, :foot_drags), (:left_step, :left_high)])
+  expect inquiry.cleared_only_by(:hang).size == 9
+  expect inquiry.cleared_only_by(:left_step) == [:left_knee_slack, :left_knee_snapped]
+
+  inquiry.take_back(:hang)
+  expect inquiry.suspects().size == 11
+  expect not inquiry.is_in_play(:knees_crossed)
+}
+
+test "taking back an answer that was never given changes nothing" {
+  var inquiry = answered([(:hang, :foot_drags)])
+  expect inquiry.cleared_only_by(:nod).is_empty()
+  inquiry.take_back(:nod)
+  expect inquiry.suspects() == knee_faults
+}
