@@ -1,4 +1,4 @@
-pub fn answered(answers: [(Test, Sign?)]) -> Inquiry {
+fn answered(answers: [(Test, Sign?)]) -> Inquiry {
   var inquiry = Inquiry()
   for (test, seen) in answers { inquiry.give(Answer { test, seen }) }
   inquiry
