@@ -1,0 +1,46 @@
+.tally { margin-bottom: 0.9rem; line-height: 1 }
+.tally strong { font: 400 2.4rem/1 var(--font-legend) }
+
+.bank { display: grid; gap: 0.8rem; padding: 0; list-style: none }
+.bank li { display: flex; flex-wrap: wrap; gap: 0.3rem; margin: 0 }
+.bank .legend { flex-basis: 100%; transition: color 0.6s }
+.bank li:not(:has(.lit)) .legend { color: var(--amber-spent) }
+
+.lamp {
+  display: flex;
+  flex: 1;
+  align-items: center;
+  justify-content: start;
+  gap: 0.5rem;
+  min-height: 2.4rem;
+  padding: 0 0.6rem;
+  border: 1px solid var(--border);
+  border-radius: 4px;
+  background: var(--background);
+  color: var(--amber-spent);
+  font-size: 0.875rem;
+  transition: color 0.6s, background 0.6s, border-color 0.6s;
+}
+
+.lamp::before {
+  content: "";
+  flex: none;
+  width: 0.55rem;
+  height: 0.55rem;
+  border: 1px solid;
+  border-radius: 50%;
+  transition: background 0.6s, box-shadow 0.6s;
+}
+
+.lamp.lit { border-color: var(--amber-off); background: var(--amber-wash); color: var(--amber) }
+.lamp.lit::before { background: var(--amber); box-shadow: 0 0 7px var(--amber-edge) }
+
+@media (width < 66rem) {
+  .bank { grid-template-columns: repeat(auto-fill, minmax(12.5rem, 1fr)) }
+}
+
+@media (width < 44rem) {
+  .bank { grid-template-columns: 1fr; gap: 0.3rem }
+  .bank li { flex-wrap: nowrap; align-items: center }
+  .bank .legend { flex-basis: 5.6rem }
+}

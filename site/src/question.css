@@ -1,0 +1,34 @@
+.answers {
+  display: grid;
+  grid-template-columns: 1fr 1fr;
+  gap: 0.5rem;
+}
+
+button {
+  position: relative;
+  height: auto;
+  border: 1px solid var(--amber-spent);
+  background: var(--background);
+  white-space: normal;
+}
+
+button:active { background: var(--amber-wash) }
+
+@media (hover: hover) {
+  button:hover { border-color: var(--amber); background: var(--amber-wash) }
+}
+
+.answer {
+  justify-content: start;
+  gap: 0.6rem;
+  min-height: 4.5rem;
+  padding: 0.4rem 0.6rem;
+  font-size: 1.05rem;
+  line-height: 1.25;
+  text-align: start;
+}
+
+.unsure { min-height: 3rem; border-style: dashed; color: var(--amber-soft) }
+
+/* It fills the gap after three answers, and has a row to itself after four. */
+.unsure:nth-child(odd) { grid-column: 1 / -1 }

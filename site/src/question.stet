@@ -1,0 +1,17 @@
+// One test, and the answers to it.
+import ./inquiry { Answer }
+import ./key { Test }
+import ./session
+
+pub view Question(test: Test) {
+  <div class="answers" role="group" aria-label={key.question(test)} key={test}>
+    for sign in test.signs {
+      <button class="answer" on.click={session.give(Answer { test, seen: sign })}>
+        <span>{sign.label}</span>
+      </button>
+    }
+    <button class="unsure" on.click={session.give(Answer { test, seen: none })}>
+      <span>"I can't tell"</span>
+    </button>
+  </div>
+}

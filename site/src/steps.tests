@@ -1,0 +1,21 @@
+// What the page tests do and read.
+import test_tabs { BrowserTab, css, wait }
+import ./rig { Fault }
+import ./session
+
+// Presses each button in turn, at a person's pace.
+pub fn press_each(tab: BrowserTab, labels: [Str]) {
+  for label in labels {
+    tab.click(label)
+    wait(session.settle_time)
+  }
+}
+
+pub fn lit_lamps(tab: BrowserTab) -> List<Fault> {
+  Fault.all.filter(fault => tab.count(css(".lamp.lit[aria-label='{fault.title}: in play']")) == 1)
+}
+
+// The lines at the top of the key.
+pub fn prompt(tab: BrowserTab) -> List<Text> { tab.texts(css(".prompt > *")) }
+
+pub fn tally(tab: BrowserTab) -> Text { tab.texts(css(".tally")).join("") }
