@@ -3,7 +3,7 @@
 @palette { color: #c48a32; gray: warm }
 
 /* Everything is amber on near-black, whatever the device prefers, so that no light spills onstage. */
-:root {
+:root.dark {
   color-scheme: dark;
 
   --amber: #c48a32;

@@ -18,3 +18,4 @@ main {
 
 .suspects { grid-area: suspects }
 .desk { grid-area: desk; display: grid; align-content: start; gap: var(--inset) }
+.desk:focus-visible { outline: none }

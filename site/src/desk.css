@@ -1,0 +1,27 @@
+.prompt { display: grid; gap: 0.45rem }
+.prompt h2 { font-size: clamp(1.35rem, 2.3vw, 1.9rem); font-weight: 400; line-height: 1.15 }
+.detail { color: var(--amber-soft) }
+.detail.asks { color: var(--amber); font: italic 1.3rem/1.2 var(--font-heading) }
+
+.repair { display: grid; gap: 0.6rem; padding: 0; list-style: none; counter-reset: step }
+.repair li { display: flex; gap: 0.75rem; margin: 0; line-height: 1.45; counter-increment: step }
+
+.repair li::before {
+  content: counter(step);
+  flex: none;
+  width: 1.45rem;
+  height: 1.45rem;
+  border: 1px solid var(--amber-spent);
+  border-radius: 50%;
+  font: 0.75rem/1.35rem var(--font-legend);
+  text-align: center;
+}
+
+.retries { display: flex; flex-wrap: wrap; gap: 0.5rem }
+.retries button { min-height: 2.75rem; border-color: var(--amber-edge) }
+
+.tie details { margin: 0; padding: 0.6rem 0; border: 0; border-top: 1px solid var(--border); border-radius: 0 }
+.tie summary { font: 400 1.25rem/1.3 var(--font-heading) }
+.tie .repair { margin-block: 0.5rem 0.3rem }
+
+.confirmation { display: grid; gap: 0.5rem; padding-top: var(--inset); border-top: 1px solid var(--border) }

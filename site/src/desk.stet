@@ -1,0 +1,103 @@
+// The part of the panel that speaks: it asks the next test, or says what was found.
+import ./key
+import ./question { Question }
+import ./repairs
+import ./rig { Fault }
+import ./session
+import ./verdict
+
+// A tie of more faults than this has its repair notes folded away.
+const most_open_notes = 2
+
+data Prompt { legend: Text, heading: Text, detail: Text }
+
+live prompt = match session.stage {
+  :asking(test) => Prompt {
+    legend: "Test {session.current.answers.size + 1} · {test.title}",
+    heading: key.instruction(test),
+    detail: key.question(test),
+  }
+  :found(fault) => Prompt {
+    legend: "Fault found",
+    heading: fault.title,
+    detail: "It's the only fault that fits every answer.",
+  }
+  :tied(faults) => Prompt {
+    legend: "Too close to call",
+    heading: "It's one of these {faults.size}",
+    detail: if @retries.is_empty() {
+      "No test can separate them. Run a finger down the string to feel which it is."
+    } else {
+      "Only a test where you couldn't tell would narrow it down."
+    },
+  }
+  :no_fit => if verdict.has_seen_trouble(session.current) {
+    Prompt {
+      legend: "No match",
+      heading: "No one fault fits",
+      detail: "Take back the answer you're least sure of. If they all stand, he has more than one fault, or one that this key doesn't know.",
+    }
+  } else {
+    Prompt {
+      legend: "All clear",
+      heading: "His strings seem sound",
+      detail: "Every fault is cleared. If he still moves badly, look for a stiff joint or a caught costume.",
+    }
+  }
+}
+
+live retries = verdict.worth_retrying(session.current)
+
+pub view Desk() {
+  <div class="prompt" aria-live="polite" aria-atomic="true">
+    <p class="legend">{@prompt.legend}</p>
+    <h2>{@prompt.heading}</h2>
+    <p class="detail" class.asks={session.stage is :asking(_)}>{@prompt.detail}</p>
+  </div>
+  match session.stage {
+    :asking(test) => <Question test={test}/>
+    :found(fault) => {
+      <RepairNote fault={fault}/>
+      <Confirmation/>
+    }
+    :tied(faults) => {
+      <Tie faults={faults}/>
+      <Confirmation/>
+    }
+    :no_fit => {}
+  }
+}
+
+pub view RepairNote(fault: Fault) {
+  <ol class="repair" aria-label="Repair">
+    for step in repairs.steps(fault) { <li>{step}</li> }
+  </ol>
+}
+
+view Tie(faults: [Fault]) {
+  if not @retries.is_empty() {
+    <div class="retries">
+      for test in @retries {
+        <button on.click={session.take_back(test)}>"Retry {test.title.lower_ascii()}"</button>
+      }
+    </div>
+  }
+  <div class="tie">
+    for fault in faults {
+      <details open={faults.size <= most_open_notes}>
+        <summary>{fault.title}</summary>
+        <RepairNote fault={fault}/>
+      </details>
+    }
+  </div>
+}
+
+view Confirmation() {
+  test = verdict.confirming_test(session.current) else return
+
+  <div class="confirmation">
+    <h3 class="legend">"Nothing has looked wrong yet. To be sure:"</h3>
+    <p>"{key.instruction(test)} {key.question(test)}"</p>
+    <Question test={test}/>
+  </div>
+}

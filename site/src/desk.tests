@@ -1,0 +1,73 @@
+import test_tabs { css, open_tab }
+import ./steps { lit_lamps, press_each }
+
+with test_tabs
+
+test "the dragging left foot is traced, and gets its repair note" {
+  tab = open_tab("/")
+  press_each(tab, ["One foot drags", "His left, only a little"])
+  expect steps.prompt(tab)[..2] == ["Fault found", "Left knee string slack"]
+  expect tab.texts(css(".repair li")) == [
+    "Loosen the knot at the left end of the leg bar.",
+    "With the control level, draw the thread through until his left foot stands flat.",
+    "Tie it off with two half hitches.",
+  ]
+  expect lit_lamps(tab) == [:left_knee_slack]
+  expect tab.count(css(".answer")) == 0
+}
+
+test "two faults that no test separates are both shown, each with its repair" {
+  tab = open_tab("/")
+  press_each(tab, ["Nothing, he hangs true", "He sinks, with no nod"])
+  expect steps.prompt(tab)[1] == "It's one of these 2"
+  expect steps.prompt(tab)[2].starts_with("No test can separate them.")
+  expect tab.texts(css("summary")) == ["Back string slack", "Back string snapped"]
+  expect tab.is_visible("Loosen the knot at the tail of the control.")
+  expect tab.is_visible("Cut away both loose ends, so that they can't snag.")
+  expect tab.count(css(".retries button")) == 0
+}
+
+test "a tie offers a retry of just the unclear tests that would break it" {
+  tab = open_tab("/")
+  press_each(tab, ["I can't tell", "His left is lower", "I can't tell"])
+  expect tab.texts(css("summary")) == ["Left knee string slack", "Left knee string snapped"]
+  expect tab.texts(css(".retries button")) == ["Retry left step"]
+
+  press_each(tab, ["Retry left step", "Neither one"])
+  expect steps.prompt(tab)[1] == "Left knee string snapped"
+}
+
+test "someone who can never tell is left with every fault" {
+  tab = open_tab("/")
+  for _ in 0..9 { press_each(tab, ["I can't tell"]) }
+  expect tab.texts(css("summary")) == Fault.all.map(fault => "{fault.title}")
+  expect tab.count(css(".retries button")) == 9
+}
+
+const all_looks_well: [Str] = ["Nothing, he hangs true", "He nods", "His left, all the way"]
+
+test "a fault that's found by elimination can be confirmed" {
+  tab = open_tab("/")
+  press_each(tab, all_looks_well)
+  expect steps.prompt(tab)[1] == "Hand strings crossed"
+  expect tab.texts(css(".confirmation p")) == ["Rock the hand bar, left end up. Which hand lifts?"]
+
+  press_each(tab, ["His right, all the way"])
+  expect steps.prompt(tab)[1] == "Hand strings crossed"
+  expect tab.count(css(".confirmation")) == 0
+}
+
+test "a king with nothing wrong gets the all clear" {
+  tab = open_tab("/")
+  press_each(tab, all_looks_well)
+  press_each(tab, ["His left, all the way"])
+  expect steps.prompt(tab)[1] == "His strings seem sound"
+}
+
+test "answers that disagree name no fault" {
+  tab = open_tab("/")
+  press_each(tab, ["One foot drags", "His right, all the way"])
+  expect steps.prompt(tab)[1] == "No one fault fits"
+  expect lit_lamps(tab).is_empty()
+  expect tab.count(css(".repair")) == 0
+}
