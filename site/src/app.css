@@ -17,5 +17,5 @@ main {
 }
 
 .suspects { grid-area: suspects }
-.desk { grid-area: desk; display: grid; align-content: start; gap: var(--inset) }
+.desk { grid-area: desk; display: flex; flex-direction: column; gap: var(--inset) }
 .desk:focus-visible { outline: none }

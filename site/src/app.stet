@@ -1,4 +1,6 @@
+import widgets/toasts
 import ./desk { Desk }
+import ./history { History }
 import ./lamps { Lamps }
 
 view Page() {
@@ -7,8 +9,12 @@ view Page() {
       <h1>"Marionette Fault Finder"</h1>
     </header>
     <main>
-      <section class="panel desk" aria-label="The key" tabindex="-1"><Desk/></section>
+      <section class="panel desk" aria-label="The key" tabindex="-1">
+        <Desk/>
+        <History/>
+      </section>
       <section class="panel suspects" aria-label="Suspects"><Lamps/></section>
     </main>
+    <toasts.ToastList/>
   </div>
 }

@@ -1,4 +1,5 @@
 // The inquiry that's under way, and all that the page can do to it.
+import widgets/toasts
 import ./inquiry { Answer, Inquiry }
 import ./key { Test }
 import ./verdict
@@ -10,20 +11,36 @@ pub var current = Inquiry()
 pub live suspects = @current.suspects()
 pub live stage = verdict.stage_of(@current)
 
-action settle() {
-  restart if running
-
-  await sleep(settle_time)
-}
-
 pub fn give(answer: Answer) {
-  if settle.running { return }
-  @current.give(answer)
-  settle()
+  var changed = copy @current
+  changed.give(answer)
+  move_to(changed)
 }
 
 pub fn take_back(test: Test) {
-  if settle.running { return }
-  @current.take_back(test)
-  settle()
+  var changed = copy @current
+  changed.take_back(test)
+  move_to(changed)
+}
+
+action move_to(changed: Inquiry) {
+  skip if running
+
+  // Once a new inquiry has begun, bringing back the old one would lose its answers.
+  offer_undo.stop()
+  @current = changed
+  await sleep(settle_time)
+}
+
+pub fn start_over() {
+  abandoned = @current
+  if move_to.running or abandoned.answers.is_empty() { return }
+  move_to(Inquiry())
+  offer_undo(abandoned)
+}
+
+action offer_undo(abandoned: Inquiry) {
+  restart if running
+
+  if await toasts.show_with_button("Answers cleared", "Undo") { @current = abandoned }
 }

@@ -1,0 +1,28 @@
+.history { margin-top: auto; outline: none }
+.heading { display: flex; align-items: center; justify-content: space-between; min-height: 2.75rem }
+p { font-size: 0.95rem }
+ol { padding: 0; list-style: none }
+
+li {
+  display: flex;
+  align-items: center;
+  justify-content: space-between;
+  gap: 0.75rem;
+  margin: 0;
+  padding-block: 0.4rem;
+  border-top: 1px solid var(--border);
+}
+
+li button {
+  flex: none;
+  flex-direction: column;
+  gap: 0;
+  width: 7rem;
+  height: 2.75rem;
+  padding: 0;
+  border-color: var(--amber-off);
+  font-size: 0.9rem;
+  line-height: 1.2;
+}
+
+small { font-size: 0.75rem; font-weight: 400; color: var(--amber-soft) }

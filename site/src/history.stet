@@ -1,0 +1,46 @@
+// The answers given so far, any of which can be taken back.
+import icons { Icon }
+import ./inquiry { Answer }
+import ./session
+
+pub view History() {
+  <div class="history" tabindex="-1">
+    <div class="heading">
+      <h3 class="legend">"Your answers"</h3>
+      if not session.current.answers.is_empty() {
+        <button class="ghost" on.click={session.start_over()}>
+          <Icon name={icons.rotate_ccw}/>
+          "Start over"
+        </button>
+      }
+    </div>
+    if session.current.answers.is_empty() {
+      <p class="muted">
+        "None yet. Hang him up with his feet just on the floor. Left and right are always his own."
+      </p>
+    }
+    <ol>
+      for answer in session.current.answers { <Entry answer={answer}/> }
+    </ol>
+  </div>
+}
+
+view Entry(answer: Answer) {
+  live restored = session.current.cleared_only_by(answer.test).size
+
+  <li>
+    <div class="said">
+      <span class="muted">"{answer.test.title}: "</span>
+      <span>{answer.seen?.label else "Couldn't tell"}</span>
+    </div>
+    <button
+      aria-label="Take back {answer.test.title.lower_ascii()}"
+      on.click={session.take_back(answer.test)}
+    >
+      "Take back"
+      <small>
+        if @restored == 0 { "restores none" } else { "restores {@restored}" }
+      </small>
+    </button>
+  </li>
+}

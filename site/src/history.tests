@@ -1,0 +1,55 @@
+import test_tabs { css, open_tab }
+import ./rig { Fault }
+import ./steps { lit_lamps, press_each, prompt, tally }
+
+with test_tabs
+
+test "each answer is listed, with how many suspects taking it back would restore" {
+  tab = open_tab("/")
+  press_each(tab, ["One foot drags", "His left, all the way", "I can't tell"])
+  expect tab.texts(css(".said")) == [
+    "Level hang: One foot drags",
+    "Left step: His left, all the way",
+    "Right step: Couldn't tell",
+  ]
+  expect tab.texts(css(".history small")) == ["restores 9", "restores 2", "restores none"]
+}
+
+test "taking back the last answer returns to its test and its lamps" {
+  tab = open_tab("/")
+  press_each(tab, ["One foot drags"])
+  before = (prompt(tab), lit_lamps(tab))
+  press_each(tab, ["Neither one", "Take back left step"])
+  expect (prompt(tab), lit_lamps(tab)) == before
+}
+
+test "taking back an earlier answer keeps the later one, and all that it rules out" {
+  tab = open_tab("/")
+  press_each(tab, ["One foot drags", "His left, all the way", "Take back level hang"])
+  lit = lit_lamps(tab)
+  expect Fault.all.filter(fault => not lit.has(fault))
+    == [:left_knee_slack, :left_knee_snapped, :knees_crossed]
+  expect tab.texts(css(".said")) == ["Left step: His left, all the way"]
+}
+
+test "taking back a wrong answer gets out of a dead end" {
+  tab = open_tab("/")
+  press_each(tab, ["One foot drags", "His right, all the way", "Take back level hang"])
+  expect prompt(tab)[1] == "Knee strings crossed"
+}
+
+test "starting over lights every lamp, and can be undone" {
+  tab = open_tab("/")
+  press_each(tab, ["One foot drags", "Start over"])
+  expect tally(tab) == "14 of 14 in play" and tab.count(css(".said")) == 0
+  press_each(tab, ["Undo"])
+  expect tally(tab) == "4 of 14 in play"
+}
+
+test "the offer to undo goes once a new answer is given" {
+  tab = open_tab("/")
+  press_each(tab, ["One foot drags", "Start over"])
+  expect tab.is_visible("Undo")
+  press_each(tab, ["His head droops"])
+  expect not tab.is_visible("Undo")
+}
