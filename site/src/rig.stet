@@ -34,3 +34,8 @@ claim every string: String {
   Fault.all.any(fault => fault.trouble == :slack and fault.strings.has(string))
     and Fault.all.any(fault => fault.trouble == :snapped and fault.strings.has(string))
 }
+
+// What a fault has done to one string. `fault` is none for a sound king.
+pub fn trouble_with(string: String, fault: Fault?) -> Trouble? {
+  if fault is some(real) and real.strings.has(string) { real.trouble } else { none }
+}
