@@ -2,11 +2,13 @@
 import ./inquiry { Answer }
 import ./key { Test }
 import ./session
+import ./thumbnail { Thumbnail }
 
 pub view Question(test: Test) {
   <div class="answers" role="group" aria-label={key.question(test)} key={test}>
     for sign in test.signs {
       <button class="answer" on.click={session.give(Answer { test, seen: sign })}>
+        <Thumbnail test={test} sign={sign}/>
         <span>{sign.label}</span>
       </button>
     }

@@ -19,3 +19,7 @@ pub fn lit_lamps(tab: BrowserTab) -> List<Fault> {
 pub fn prompt(tab: BrowserTab) -> List<Text> { tab.texts(css(".prompt > *")) }
 
 pub fn tally(tab: BrowserTab) -> Text { tab.texts(css(".tally")).join("") }
+
+pub fn number_at(tab: BrowserTab, selector: Str, attribute: Str) -> F64 {
+  tab.attribute(css(selector), attribute)?.to_float() else panic("{selector} has no {attribute}")
+}
