@@ -1,5 +1,6 @@
 import widgets/toasts
 import ./desk { Desk }
+import ./figure { Figure }
 import ./history { History }
 import ./lamps { Lamps }
 
@@ -13,6 +14,7 @@ view Page() {
         <Desk/>
         <History/>
       </section>
+      <section class="panel figure" aria-label="The king"><Figure/></section>
       <section class="panel suspects" aria-label="Suspects"><Lamps/></section>
     </main>
     <toasts.ToastList/>

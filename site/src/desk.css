@@ -1,5 +1,5 @@
 .prompt { display: grid; gap: 0.45rem }
-.prompt h2 { font-size: clamp(1.35rem, 2.3vw, 1.9rem); font-weight: 400; line-height: 1.15 }
+.prompt h2 { font: 400 clamp(1.45rem, 2.5vw, 2.1rem)/1.15 var(--font-heading) }
 .detail { color: var(--amber-soft) }
 .detail.asks { color: var(--amber); font: italic 1.3rem/1.2 var(--font-heading) }
 
@@ -25,3 +25,7 @@
 .tie .repair { margin-block: 0.5rem 0.3rem }
 
 .confirmation { display: grid; gap: 0.5rem; padding-top: var(--inset); border-top: 1px solid var(--border) }
+
+@media (width < 44rem) {
+  .prompt { align-content: center; min-height: var(--figure-height); margin-left: var(--figure-width); padding-left: 0.4rem }
+}

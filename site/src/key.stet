@@ -123,3 +123,12 @@ claim every a: Fault {
     look_alike(a, b) == (a == b or (a.strings.has(:back) and b.strings.has(:back)))
   }
 }
+
+// The test in which a fault stands out best, since the fewest others give the same sign.
+pub fn telltale(fault: Fault) -> Test {
+  claim sign_of(result, fault) != sound_sign(result)
+
+  revealing = Test.all.filter(test => sign_of(test, fault) != sound_sign(test))
+  revealing.min_by(test => Fault.all.count(other => sign_of(test, other) == sign_of(test, fault)))
+    else panic("every fault shows in some test")
+}

@@ -20,3 +20,11 @@ pub fn joint(from: Point, to: Point, bone: F64, bend: F64) -> Point {
   bulge = max(bone * bone - span * span / 4.0, 0.0).sqrt() * bend / span
   from.toward(to, 0.5).moved(down * bulge, -across * bulge)
 }
+
+// Where two lines meet. They mustn't be parallel.
+pub fn crossing(first: (Point, Point), second: (Point, Point)) -> Point {
+  ((a, b), (c, d)) = (first, second)
+  (across, down) = (d.x - c.x, d.y - c.y)
+  share = ((c.x - a.x) * down - (c.y - a.y) * across) / ((b.x - a.x) * down - (b.y - a.y) * across)
+  a.toward(b, share)
+}

@@ -26,6 +26,7 @@ button:active { background: var(--amber-wash) }
   font-size: 1.05rem;
   line-height: 1.25;
   text-align: start;
+  text-wrap: balance;
 }
 
 .unsure { min-height: 3rem; border-style: dashed; color: var(--amber-soft) }

@@ -1,0 +1,25 @@
+// The drawing beside the question, which acts out each test and then the fault that was found.
+import ./drawing { Drawing }
+import ./key
+import ./pose { Pose }
+import ./session
+
+pub view Figure() {
+  live pose = match session.stage {
+    :asking(test) => Pose { test }
+    :found(fault) => Pose { test: key.telltale(fault), fault }
+    :tied(_) | :no_fit => Pose { test: :hang }
+  }
+
+  <figure>
+    <div class="frame"><Drawing pose={@pose} suspects={session.suspects}/></div>
+    <figcaption>
+      match session.stage {
+        :asking(_) => "A sound king does this. Lit strings are still suspect."
+        :found(_) => "The ring marks the string to mend."
+        :tied(_) => "The fault is in what's still lit."
+        :no_fit => "No string is left to suspect."
+      }
+    </figcaption>
+  </figure>
+}

@@ -1,0 +1,67 @@
+import test_tabs { BrowserTab, css, open_tab }
+import ./rig { String }
+import ./steps { number_at, press_each }
+
+with test_tabs
+
+fn glowing(tab: BrowserTab, glow: Str) -> List<String> {
+  String.all.filter(
+    string => tab.attribute(css("figure [data-string={string.name}]"), "data-glow") == glow
+  )
+}
+
+fn lit_parts(tab: BrowserTab) -> List<String> {
+  String.all.filter(string => tab.count(css("figure .lit[data-part={string.name}]")) == 1)
+}
+
+fn ringed(tab: BrowserTab) -> List<String> {
+  String.all.filter(string => tab.count(css("figure [data-string={string.name}] .flaw")) == 1)
+}
+
+fn path_of(tab: BrowserTab, string: String) -> Text {
+  tab.attribute(css("figure [data-string={string.name}] path"), "d") else ""
+}
+
+test "the king and his strings dim as suspects are cleared, and light again" {
+  tab = open_tab("/")
+  expect glowing(tab, "full") == String.all and lit_parts(tab) == String.all
+
+  press_each(tab, ["One foot drags"])
+  expect glowing(tab, "half") == [:left_knee, :right_knee]
+  expect glowing(tab, "out") == [:head, :back, :left_hand, :right_hand]
+  expect lit_parts(tab) == [:left_knee, :right_knee] and ringed(tab).is_empty()
+  expect tab.name_of(css("figure .drawing")) == "The king. Suspect strings: left knee, right knee."
+
+  press_each(tab, ["Neither one"])
+  expect glowing(tab, "full") == [:left_knee] and glowing(tab, "out").size == 5
+  expect lit_parts(tab) == [:left_knee] and ringed(tab) == [:left_knee]
+
+  press_each(tab, ["Take back left step"])
+  expect lit_parts(tab) == [:left_knee, :right_knee] and ringed(tab).is_empty()
+}
+
+test "the drawing does the test that's being asked" {
+  tab = open_tab("/")
+  press_each(tab, ["One foot drags"])
+  expect tab.attribute(css("figure .arrow"), "data-arrow") == "left_knee"
+  expect path_of(tab, :left_knee).starts_with("M68.0 28.0L")
+  expect path_of(tab, :right_knee).starts_with("M-68.0 54.0L")
+  expect number_at(tab, "figure [data-part=left_knee] .tip", "cy") == 536.0
+  expect number_at(tab, "figure [data-part=right_knee] .tip", "cy") == 612.0
+}
+
+test "a snapped string is drawn in two pieces, and a slack one in a curve" {
+  tab = open_tab("/")
+  press_each(tab, ["One foot drags", "Neither one"])
+  expect path_of(tab, :left_knee).bytes.count(byte => byte == 'M') == 2
+  press_each(tab, ["Take back left step", "His left, only a little"])
+  expect path_of(tab, :left_knee).bytes.count(byte => byte == 'M') == 1
+  expect path_of(tab, :left_knee).has('C')
+}
+
+test "crossed strings run from the wrong ends of their bar" {
+  tab = open_tab("/")
+  press_each(tab, ["Nothing, he hangs true", "He nods", "His left, all the way"])
+  expect path_of(tab, :left_hand) == "M-146.0 98.0L126.0 392.0"
+  expect path_of(tab, :right_hand) == "M146.0 66.0L-128.0 280.0"
+}
