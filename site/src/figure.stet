@@ -1,5 +1,5 @@
 // The drawing beside the question, which acts out each test and then the fault that was found.
-import ./drawing { Drawing }
+import ./demonstration { Demonstration }
 import ./key
 import ./pose { Pose }
 import ./session
@@ -12,7 +12,9 @@ pub view Figure() {
   }
 
   <figure>
-    <div class="frame"><Drawing pose={@pose} suspects={session.suspects}/></div>
+    <div class="frame">
+      <Demonstration test={@pose.test} fault={@pose.fault} suspects={session.suspects}/>
+    </div>
     <figcaption>
       match session.stage {
         :asking(_) => "A sound king does this. Lit strings are still suspect."

@@ -1,4 +1,4 @@
-import test_tabs { BrowserTab, css, open_tab }
+import test_tabs { BrowserTab, css, open_tab, wait }
 import ./rig { String }
 import ./steps { number_at, press_each }
 
@@ -40,14 +40,24 @@ test "the king and his strings dim as suspects are cleared, and light again" {
   expect lit_parts(tab) == [:left_knee, :right_knee] and ringed(tab).is_empty()
 }
 
-test "the drawing does the test that's being asked" {
+test "the drawing acts out the test that's being asked, and then holds it" {
   tab = open_tab("/")
   press_each(tab, ["One foot drags"])
+  expect 536.0 < number_at(tab, "figure [data-part=left_knee] .tip", "cy") < 612.0
+
+  wait(5s)
   expect tab.attribute(css("figure .arrow"), "data-arrow") == "left_knee"
   expect path_of(tab, :left_knee).starts_with("M68.0 28.0L")
   expect path_of(tab, :right_knee).starts_with("M-68.0 54.0L")
   expect number_at(tab, "figure [data-part=left_knee] .tip", "cy") == 536.0
   expect number_at(tab, "figure [data-part=right_knee] .tip", "cy") == 612.0
+}
+
+test "for someone who wants less motion, it goes straight to the end of the move" {
+  tab = open_tab("/")
+  tab.set_reduced_motion(true)
+  press_each(tab, ["One foot drags"])
+  expect number_at(tab, "figure [data-part=left_knee] .tip", "cy") == 536.0
 }
 
 test "a snapped string is drawn in two pieces, and a slack one in a curve" {
@@ -62,6 +72,7 @@ test "a snapped string is drawn in two pieces, and a slack one in a curve" {
 test "crossed strings run from the wrong ends of their bar" {
   tab = open_tab("/")
   press_each(tab, ["Nothing, he hangs true", "He nods", "His left, all the way"])
+  wait(5s)
   expect path_of(tab, :left_hand) == "M-146.0 98.0L126.0 392.0"
   expect path_of(tab, :right_hand) == "M146.0 66.0L-128.0 280.0"
 }
