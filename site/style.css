@@ -60,3 +60,6 @@ button { touch-action: manipulation }
   border-radius: 10px;
   background: var(--panel);
 }
+
+dialog, .toast { border: 1px solid var(--amber-off); box-shadow: none }
+dialog::backdrop { background: rgb(0 0 0 / 80%) }

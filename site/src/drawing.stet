@@ -36,9 +36,9 @@ pub view Drawing(pose: Pose, suspects: [Fault]) {
     }
     <Control pose={pose}/>
     <g class="part-names">
-      <text x="-120" y="50">"leg bar"</text>
+      <text x="-114" y="30">"leg bar"</text>
       <text x="-106" y="120">"hand bar"</text>
-      <text x="-42" y="136">"nose"</text>
+      <text x="-44" y="146">"nose"</text>
       <text x="114" y="132">"tail"</text>
     </g>
     <text class="side" x="-110" y="656">"his right"</text>

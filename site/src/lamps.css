@@ -6,6 +6,8 @@
 .bank .legend { flex-basis: 100%; transition: color 0.6s }
 .bank li:not(:has(.lit)) .legend { color: var(--amber-spent) }
 
+.hint { margin-top: 0.9rem; color: var(--amber-soft); font-size: 0.875rem }
+
 .lamp {
   display: flex;
   flex: 1;
@@ -34,6 +36,10 @@
 
 .lamp.lit { border-color: var(--amber-off); background: var(--amber-wash); color: var(--amber) }
 .lamp.lit::before { background: var(--amber); box-shadow: 0 0 7px var(--amber-edge) }
+
+@media (hover: hover) {
+  .lamp:hover { border-color: var(--amber-edge) }
+}
 
 @media (width < 66rem) {
   .bank { grid-template-columns: repeat(auto-fill, minmax(12.5rem, 1fr)) }

@@ -1,4 +1,5 @@
 // The bank of indicators, with a lamp for each fault that's lit while it's a suspect.
+import ./fault_card { FaultCard }
 import ./rig { Fault }
 import ./session
 
@@ -16,6 +17,8 @@ table Row    | label: Str   | faults: [Fault] {
 claim Row.all.flat_map(row => row.faults) == Fault.all
 
 pub view Lamps() {
+  var opened: Fault? = none
+
   <h2 class="tally">
     <strong>"{session.suspects.size}"</strong>
     <span class="legend">" of {Fault.all.size} in play"</span>
@@ -24,17 +27,24 @@ pub view Lamps() {
     for row in Row.all {
       <li>
         <span class="legend">{row.label}</span>
-        for fault in row.faults { <Lamp fault={fault}/> }
+        for fault in row.faults { <Lamp fault={fault} on.open={@opened = fault}/> }
       </li>
     }
   </ul>
+  <p class="hint">"Press a lamp to see its fault."</p>
+  if @opened is some(fault) { <FaultCard fault={fault} on.close={@opened = none}/> }
 }
 
-view Lamp(fault: Fault) {
+view Lamp(fault: Fault, on.open) {
   live is_lit = session.suspects.has(fault)
   live state = if @is_lit { "in play" } else { "cleared" }
 
-  <span class="lamp" class.lit={@is_lit} role="img" aria-label="{fault.title}: {@state}">
+  <button
+    class="lamp"
+    class.lit={@is_lit}
+    aria-label="{fault.title}: {@state}"
+    on.click={on.open()}
+  >
     {fault.trouble.name}
-  </span>
+  </button>
 }

@@ -1,0 +1,44 @@
+// All that the key knows about one fault. It opens from the fault's lamp.
+import icons { Icon }
+import widgets/dialog
+import ./demonstration { Demonstration }
+import ./desk { RepairNote }
+import ./key { Test, sign_of, sound_sign }
+import ./rig { Fault }
+import ./session
+
+pub view FaultCard(fault: Fault, on.close) {
+  live against = session.current.answers.filter(answer => answer.rules_out(fault))
+  live cleared_by = @against.map(answer => answer.test.title.lower_ascii()).join(", ")
+
+  <dialog.Dialog class="fault-card" aria-label={fault.title} on.close={on.close()}>
+    <div class="title">
+      <div>
+        <p class="legend standing">
+          if @against.is_empty() { "Still in play" } else { "Cleared by {@cleared_by}" }
+        </p>
+        <h2>{fault.title}</h2>
+      </div>
+      <button class="ghost icon" aria-label="Close" on.click={on.close()}>
+        <Icon name={icons.x}/>
+      </button>
+    </div>
+    <div class="contents">
+      <div class="picture">
+        <Demonstration test={key.telltale(fault)} fault={fault} suspects={[fault]}/>
+      </div>
+      <div class="notes">
+        <h3 class="legend">"Where it should run"</h3>
+        for string in fault.strings { <p class="route">"{string.route}."</p> }
+        <h3 class="legend">"How it shows"</h3>
+        for test in Test.all if sign_of(test, fault) != sound_sign(test) {
+          <p class="symptom">
+            <span class="muted">"{test.title}: "</span>{sign_of(test, fault).label}
+          </p>
+        }
+        <h3 class="legend">"Repair"</h3>
+        <RepairNote fault={fault}/>
+      </div>
+    </div>
+  </dialog.Dialog>
+}
