@@ -63,3 +63,7 @@ button { touch-action: manipulation }
 
 dialog, .toast { border: 1px solid var(--amber-off); box-shadow: none }
 dialog::backdrop { background: rgb(0 0 0 / 80%) }
+
+/* The dimmer sets --brightness. Dialogs and toasts are above the page, so each is dimmed by itself. */
+.console, dialog, .toasts { filter: brightness(var(--brightness)) }
+body { background: black }

@@ -3,11 +3,14 @@ import ./desk { Desk }
 import ./figure { Figure }
 import ./history { History }
 import ./lamps { Lamps }
+import ./preferences
+import ./switches { Switches }
 
 view Page() {
-  <div class="console">
+  <div class="console" style.--brightness="{preferences.brightness}%">
     <header>
       <h1>"Marionette Fault Finder"</h1>
+      <Switches/>
     </header>
     <main>
       <section class="panel desk" aria-label="The key" tabindex="-1">

@@ -3,6 +3,7 @@ import ./key { Test }
 import ./king { King }
 import ./motion
 import ./pose { Pose }
+import ./preferences
 import ./rig { Fault, String }
 import ./threads { line, peg }
 
@@ -29,21 +30,30 @@ pub view Drawing(pose: Pose, suspects: [Fault]) {
     role="img"
     aria-label="The king. Suspect strings: {@names}."
   >
-    <Thread pose={pose} string={:back} glow={glow(:back, suspects)}/>
-    <King pose={pose} lit={@lit}/>
-    for string in String.all if string != :back {
-      <Thread pose={pose} string={string} glow={glow(string, suspects)}/>
-    }
-    <Control pose={pose}/>
-    <g class="part-names">
-      <text x="-114" y="30">"leg bar"</text>
-      <text x="-106" y="120">"hand bar"</text>
-      <text x="-44" y="146">"nose"</text>
-      <text x="114" y="132">"tail"</text>
+    <g transform="scale({preferences.mirror} 1)">
+      for string in String.all if is_on_far_side(string) {
+        <Thread pose={pose} string={string} glow={glow(string, suspects)}/>
+      }
+      <King pose={pose} lit={@lit}/>
+      for string in String.all if not is_on_far_side(string) {
+        <Thread pose={pose} string={string} glow={glow(string, suspects)}/>
+      }
+      <Control pose={pose}/>
     </g>
-    <text class="side" x="-110" y="656">"his right"</text>
-    <text class="side" x="110" y="656">"his left"</text>
+    <Labels/>
   </svg>
+}
+
+fn is_on_far_side(string: String) -> Bool { (string == :back) != preferences.is_from_behind }
+
+// These change sides with the drawing, but their letters mustn't be mirrored.
+view Labels() {
+  <text x={-114 * preferences.mirror} y="30">"leg bar"</text>
+  <text x={-106 * preferences.mirror} y="120">"hand bar"</text>
+  <text x={-44 * preferences.mirror} y="146">"nose"</text>
+  <text x={114 * preferences.mirror} y="132">"tail"</text>
+  <text class="side" x={-110 * preferences.mirror} y="656">"his right"</text>
+  <text class="side" x={110 * preferences.mirror} y="656">"his left"</text>
 }
 
 view Thread(pose: Pose, string: String, glow: Glow) {

@@ -1,6 +1,7 @@
 // The line drawing of the king, without his strings.
 import ./point { Point }
 import ./pose { Limb, Pose }
+import ./preferences
 import ./rig { String }
 
 // Each part of him is dim unless its string is among those that are `lit`.
@@ -35,14 +36,30 @@ view Body() {
   <path d="M-42 322Q0 306 42 322Q34 354 0 356Q-34 354-42 322Z"/>
   <path class="trim" d="M-46 453Q0 468 46 453M-16 420L-23 459M16 420L23 459M0 422V460"/>
   <path class="trim" d="M-29 327v5M-20 338v5M29 327v5M20 338v5"/>
-  <path d="M-7 403H7V420H-7ZM0 368L8 379L0 390L-8 379Z"/>
+  if not preferences.is_from_behind { <path d="M-7 403H7V420H-7ZM0 368L8 379L0 390L-8 379Z"/> }
 }
 
-// It's drawn from the neck. The face slides over it as he looks up or down.
+// It's drawn from the neck.
 view Head(lift: F64) {
   <path d="M-26-58Q-42-40-35-22Q-40-10-26-10H26Q40-10 35-22Q42-40 26-58Z"/>
+  if preferences.is_from_behind {
+    <path d="M-18-48Q-26-32-19-16M-6-48Q-10-32-6-16M6-48Q10-32 6-16M18-48Q26-32 19-16"/>
+  } else {
+    <Face lift={lift}/>
+  }
+  <g transform="translate(0 {-5.0 * lift})">
+    <path d="M-27-56L-34-88L-16-74L0-94L16-74L34-88L27-56Q0 {-54.0 - 12.0 * lift} -27-56Z"/>
+    <circle cx="-35" cy="-91" r="3"/>
+    <circle cx="35" cy="-91" r="3"/>
+    <circle cy="-97" r="3"/>
+    <path class="trim" d="M0-78L4-72L0-66L-4-72Z"/>
+  </g>
+}
+
+// It slides over his head as he looks up or down.
+view Face(lift: F64) {
   <ellipse cy="-35" rx="27" ry="33"/>
-  <g transform="translate(0 {-9.0 * lift})">
+  <g class="face" transform="translate(0 {-9.0 * lift})">
     <path d="M-23-22Q-23 8 0 26Q23 8 23-22Q12-14 0-19Q-12-14-23-22Z"/>
     <path d="M0-23Q-9-27-15-21Q-20-17-25-22Q-21-8-8-14L0-18L8-14Q21-8 25-22Q20-17 15-21Q9-27 0-23Z"/>
     <path class="trim" d="M-1-41L-4-28H3M-4-8Q0-6 4-8M0 1V16M-9-1L-6 10M9-1L6 10"/>
@@ -53,13 +70,6 @@ view Head(lift: F64) {
       <circle cx="11" cy="-39" r="1.8"/>
       <path class="trim" d="M-18-44Q-13-49-6-47M18-44Q13-49 6-47"/>
     }
-  </g>
-  <g transform="translate(0 {-5.0 * lift})">
-    <path d="M-27-56L-34-88L-16-74L0-94L16-74L34-88L27-56Q0 {-54.0 - 12.0 * lift} -27-56Z"/>
-    <circle cx="-35" cy="-91" r="3"/>
-    <circle cx="35" cy="-91" r="3"/>
-    <circle cy="-97" r="3"/>
-    <path class="trim" d="M0-78L4-72L0-66L-4-72Z"/>
   </g>
 }
 

@@ -3,6 +3,7 @@ import ./key { Sign, Test }
 import ./king { King }
 import ./motion
 import ./pose { Pose }
+import ./preferences
 import ./rig { String }
 
 table Crop | view_box: Str {
@@ -23,6 +24,8 @@ table crop_for(test: Test, sign: Sign) -> Crop {
 
 pub view Thumbnail(test: Test, sign: Sign) {
   <svg class="thumbnail" viewBox={crop_for(test, sign).view_box} aria-hidden="true">
-    <King pose={Pose { test, fault: motion.example_of(test, sign) }} lit={String.all}/>
+    <g transform="scale({preferences.mirror} 1)">
+      <King pose={Pose { test, fault: motion.example_of(test, sign) }} lit={String.all}/>
+    </g>
   </svg>
 }

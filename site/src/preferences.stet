@@ -1,0 +1,23 @@
+// How this puppeteer likes the panel set, which is kept from one night to the next.
+import json { Json }
+import storage
+
+// A percentage. The lowest still leaves the dimmer bright enough to find again.
+pub type Brightness = Int where 30 <= it <= 100
+
+data Preferences { brightness: Brightness = 100, is_from_behind: Bool = false }
+Preferences is Json
+
+live saved = storage.slot("preferences", Preferences {})
+
+pub live brightness = @saved.value.brightness
+pub live is_from_behind = @saved.value.is_from_behind
+
+// What a drawing's x is multiplied by. From the front, his left is on the right of the screen.
+pub live mirror = if @is_from_behind { -1 } else { 1 }
+
+pub fn set_brightness(chosen: Brightness) { @saved.change(it => it.brightness = chosen) }
+
+pub fn turn_round() {
+  @saved.change(it => it.is_from_behind = not it.is_from_behind)
+}
