@@ -37,3 +37,30 @@ test "a double tap answers only one test" {
   tab.click("I can't tell")
   expect prompt(tab)[0] == "Test 2 · Both knees"
 }
+
+test "the answers outlast a reload, but a new tab starts afresh" {
+  tab = open_tab("/")
+  press_each(tab, ["One foot drags", "I can't tell"])
+  tab.reload()
+  expect tally(tab) == "4 of 14 in play" and prompt(tab)[0] == "Test 3 · Right step"
+  expect tally(open_tab("/")) == "14 of 14 in play"
+}
+
+test "saved answers that can't be trusted are dropped" {
+  tab = open_tab("/")
+  tab.store(:session, "inquiry", `{"answers":[{"test":"hang","seen":"hand_low"}]}`)
+  tab.reload()
+  expect tally(tab) == "4 of 14 in play"
+
+  answered_twice = `{"answers":[{"test":"hang","seen":"hand_low"},{"test":"hang","seen":null}]}`
+  tab.store(:session, "inquiry", each("nonsense", answered_twice))
+  tab.reload()
+  expect tally(tab) == "14 of 14 in play"
+}
+
+test "the key still works when the browser won't save anything" {
+  tab = open_tab("/")
+  tab.set_storage_full(true)
+  press_each(tab, ["One foot drags", "Neither one"])
+  expect prompt(tab)[1] == "Left knee string snapped"
+}

@@ -1,10 +1,12 @@
 // The answers given so far, and the suspects that they leave. Only the answers are kept. The
 // suspects are worked out from them each time, so the two can't drift apart.
+import json { Json }
 import ./key { Sign, Test, sign_of }
 import ./rig { Fault }
 
 // `seen` is none if the puppeteer couldn't tell.
 pub data Answer { key test: Test, seen: Sign? }
+Answer is Json
 
 pub fn Answer.rules_out(self, fault: Fault) -> Bool {
   @seen is some(sign) and sign != sign_of(@test, fault)
@@ -15,6 +17,8 @@ pub type Inquiry { pub readonly answers: List<Answer> }
   claim every later in 0..@answers.size {
     every earlier in 0..later { @answers[earlier].test != @answers[later].test }
   }
+
+pub Inquiry is Json
 
 pub fn Inquiry.new() -> Inquiry {
   claim every fault: Fault { result.is_in_play(fault) }

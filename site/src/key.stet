@@ -1,4 +1,5 @@
 // The key itself: the tests, and what each fault makes the king do in each of them.
+import json { Json }
 import ./rig { Fault }
 
 // Something that the puppeteer can see.
@@ -34,6 +35,9 @@ pub table Test | title: Str   | signs: [Sign] {
   nod          | "Nod"        | [:nods, :sinks, :already_down]
   look_up      | "Look up"    | [:looks_up, :looks_ahead, :stays_down]
 }
+
+pub Sign is Json
+pub Test is Json
 
 pub table instruction(test: Test) -> Str {
   :hang       => "Hold the control level and still."

@@ -1,4 +1,5 @@
 // The inquiry that's under way, and all that the page can do to it.
+import storage
 import widgets/toasts
 import ./inquiry { Answer, Inquiry }
 import ./key { Test }
@@ -7,7 +8,10 @@ import ./verdict
 // A change puts new buttons under the finger, which the second half of a double tap mustn't press.
 pub const settle_time = 350ms
 
-pub var current = Inquiry()
+// The answers outlast a reload, but not their tab, so that another night starts afresh.
+live saved = storage.slot("inquiry", Inquiry(), area: :session)
+
+pub live current = @saved.value
 pub live suspects = @current.suspects()
 pub live stage = verdict.stage_of(@current)
 
@@ -28,7 +32,7 @@ action move_to(changed: Inquiry) {
 
   // Once a new inquiry has begun, bringing back the old one would lose its answers.
   offer_undo.stop()
-  @current = changed
+  @saved.set(changed)
   await sleep(settle_time)
 }
 
@@ -42,5 +46,5 @@ pub fn start_over() {
 action offer_undo(abandoned: Inquiry) {
   restart if running
 
-  if await toasts.show_with_button("Answers cleared", "Undo") { @current = abandoned }
+  if await toasts.show_with_button("Answers cleared", "Undo") { @saved.set(abandoned) }
 }
