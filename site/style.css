@@ -67,3 +67,7 @@ dialog::backdrop { background: rgb(0 0 0 / 80%) }
 /* The dimmer sets --brightness. Dialogs and toasts are above the page, so each is dimmed by itself. */
 .console, dialog, .toasts { filter: brightness(var(--brightness)) }
 body { background: black }
+
+@media (pointer: coarse), (width < 44rem) {
+  .for-keyboards { display: none }
+}

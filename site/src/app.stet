@@ -2,12 +2,17 @@ import widgets/toasts
 import ./desk { Desk }
 import ./figure { Figure }
 import ./history { History }
+import ./keyboard
 import ./lamps { Lamps }
 import ./preferences
 import ./switches { Switches }
 
 view Page() {
-  <div class="console" style.--brightness="{preferences.brightness}%">
+  <div
+    class="console"
+    style.--brightness="{preferences.brightness}%"
+    on.keydown={keyboard.press(event)}
+  >
     <header>
       <h1>"Marionette Fault Finder"</h1>
       <Switches/>

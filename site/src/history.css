@@ -1,6 +1,7 @@
 .history { margin-top: auto; outline: none }
 .heading { display: flex; align-items: center; justify-content: space-between; min-height: 2.75rem }
 p { font-size: 0.95rem }
+.for-keyboards { margin-top: 0.4rem; font-size: 0.8rem }
 ol { padding: 0; list-style: none }
 
 li {

@@ -22,6 +22,11 @@ pub view History() {
     <ol>
       for answer in session.current.answers { <Entry answer={answer}/> }
     </ol>
+    if not session.current.answers.is_empty() {
+      <p class="muted for-keyboards">
+        <kbd>"Backspace"</kbd>" takes back the last one. "<kbd>"S"</kbd>" starts over."
+      </p>
+    }
   </div>
 }
 

@@ -33,3 +33,5 @@ button:active { background: var(--amber-wash) }
 
 /* It fills the gap after three answers, and has a row to itself after four. */
 .unsure:nth-child(odd) { grid-column: 1 / -1 }
+
+kbd { position: absolute; top: 0.4rem; right: 0.4rem; color: var(--amber-soft) }

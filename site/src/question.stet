@@ -6,14 +6,16 @@ import ./thumbnail { Thumbnail }
 
 pub view Question(test: Test) {
   <div class="answers" role="group" aria-label={key.question(test)} key={test}>
-    for sign in test.signs {
+    for index, sign in test.signs key index {
       <button class="answer" on.click={session.give(Answer { test, seen: sign })}>
         <Thumbnail test={test} sign={sign}/>
         <span>{sign.label}</span>
+        <kbd class="for-keyboards" aria-hidden="true">"{index + 1}"</kbd>
       </button>
     }
     <button class="unsure" on.click={session.give(Answer { test, seen: none })}>
       <span>"I can't tell"</span>
+      <kbd class="for-keyboards" aria-hidden="true">"0"</kbd>
     </button>
   </div>
 }

@@ -15,6 +15,13 @@ pub live current = @saved.value
 pub live suspects = @current.suspects()
 pub live stage = verdict.stage_of(@current)
 
+// The test that can be answered now.
+pub live open_test = if @stage is :asking(test) {
+  some(test)
+} else {
+  verdict.confirming_test(@current)
+}
+
 pub fn give(answer: Answer) {
   var changed = copy @current
   changed.give(answer)

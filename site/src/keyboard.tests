@@ -1,0 +1,54 @@
+import test_tabs { BrowserTab, css, open_tab, wait }
+import ./steps { prompt }
+
+with test_tabs
+
+fn press_keys(tab: BrowserTab, keys: [Str]) {
+  for name in keys {
+    tab.press(name)
+    wait(session.settle_time)
+  }
+}
+
+test "each number gives the answer that it's printed on" {
+  tab = open_tab("/")
+  expect tab.texts(css(".answers kbd")) == ["1", "2", "3", "4", "0"]
+  press_keys(tab, ["3", "0", "4"])
+  expect tab.texts(css(".said"))
+    == ["Level hang: One foot drags", "Left step: Couldn't tell", "Right step: Neither one"]
+}
+
+test "Backspace takes back the last answer, and S starts over" {
+  tab = open_tab("/")
+  press_keys(tab, ["3", "4", "backspace"])
+  expect tab.texts(css(".said")) == ["Level hang: One foot drags"]
+  press_keys(tab, ["s"])
+  expect tab.count(css(".said")) == 0
+}
+
+test "keys do nothing when they have nothing to act on" {
+  tab = open_tab("/")
+  press_keys(tab, ["backspace", "s", "1", "4", "2", "1"])
+  expect tab.texts(css(".said")) == ["Level hang: His head droops", "Look up: Only as far as level"]
+}
+
+test "the keys answer a confirming test too" {
+  tab = open_tab("/")
+  press_keys(tab, ["4", "1", "1", "1"])
+  expect prompt(tab)[0] == "All clear"
+}
+
+test "a key that's held down answers once" {
+  tab = open_tab("/")
+  tab.key_down("3")
+  wait(1s)
+  tab.key_repeat("3")
+  expect tab.count(css(".said")) == 1
+}
+
+test "the keys don't answer from behind a fault's card" {
+  tab = open_tab("/")
+  tab.click("Head string slack: in play")
+  press_keys(tab, ["1", "escape"])
+  expect prompt(tab)[0] == "Test 1 · Level hang"
+}
