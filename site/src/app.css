@@ -18,19 +18,19 @@ main {
 
 .suspects { grid-area: suspects }
 .figure { grid-area: figure; position: sticky; top: var(--gutter); height: clamp(38rem, 100dvh - 4.5rem, 56rem) }
-.desk { grid-area: desk; display: flex; flex-direction: column; gap: var(--inset) }
+.desk { grid-area: desk; position: relative; display: flex; flex-direction: column; gap: var(--inset) }
 .desk:focus-visible { outline: none }
 
 @media (width < 66rem) {
   main { grid-template: "figure desk" "suspects suspects" / minmax(0, 2fr) minmax(0, 3fr) }
-  .figure { position: static; height: clamp(20rem, 100dvh - 4.5rem, 38rem) }
+  .figure { position: relative; top: 0; height: clamp(20rem, 100dvh - 4.5rem, 38rem) }
 }
 
 /* On a phone the drawing sits in the key's top corner, where the prompt leaves room for it. */
 @media (width < 44rem) {
   .console { --inset: 0.75rem; --gutter: 0.5rem; --figure-width: 50%; --figure-height: clamp(15rem, 41svh, 24rem) }
   header { gap: 0.25rem; height: 3.25rem }
-  h1 { font-size: 1.05rem; line-height: 1.1 }
+  h1 { font-size: clamp(0.85rem, 4.2vw, 1.05rem); line-height: 1.1 }
   main { grid-template: "desk" "suspects" / minmax(0, 1fr) }
 
   .figure {

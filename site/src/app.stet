@@ -3,7 +3,7 @@ import ./desk { Desk }
 import ./figure { Figure }
 import ./history { History }
 import ./keyboard
-import ./lamps { Lamps }
+import ./lamps { Lamps, Pips }
 import ./preferences
 import ./switches { Switches }
 
@@ -19,6 +19,7 @@ view Page() {
     </header>
     <main>
       <section class="panel desk" aria-label="The key" tabindex="-1">
+        <Pips/>
         <Desk/>
         <History/>
       </section>

@@ -64,3 +64,21 @@ test "the key still works when the browser won't save anything" {
   press_each(tab, ["One foot drags", "Neither one"])
   expect prompt(tab)[1] == "Left knee string snapped"
 }
+
+test "on a phone, the drawing is beside the question and every answer is in reach" {
+  tab = open_tab("/")
+  tab.resize(each(320, 390), 700)
+  press_each(tab, ["One foot drags"])
+  expect not tab.overflows_horizontally(css("html"))
+  expect not tab.bounding_box(css("figure")).overlaps(tab.bounding_box(css(".prompt")))
+  last = tab.bounding_box("I can't tell")
+  expect last.y + last.height <= 700.0
+  expect tab.count(css(".pips .lit")) == 4 and tab.is_visible(css(".pips"))
+}
+
+test "on a phone, starting over from far down the page brings the question into view" {
+  tab = open_tab("/")
+  tab.resize(390, 600)
+  press_each(tab, ["Nothing, he hangs true", "He sinks, with no nod", "Start over"])
+  expect tab.bounding_box(css(".prompt")).y >= 0.0
+}

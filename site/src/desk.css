@@ -1,4 +1,4 @@
-.prompt { display: grid; gap: 0.45rem }
+.prompt { display: grid; gap: 0.45rem; scroll-margin-top: 8rem }
 .prompt h2 { font: 400 clamp(1.45rem, 2.5vw, 2.1rem)/1.15 var(--font-heading) }
 .detail { color: var(--amber-soft) }
 .detail.asks { color: var(--amber); font: italic 1.3rem/1.2 var(--font-heading) }
@@ -27,5 +27,5 @@
 .confirmation { display: grid; gap: 0.5rem; padding-top: var(--inset); border-top: 1px solid var(--border) }
 
 @media (width < 44rem) {
-  .prompt { align-content: center; min-height: var(--figure-height); margin-left: var(--figure-width); padding-left: 0.4rem }
+  .prompt { align-content: center; min-height: var(--figure-height); margin-left: var(--figure-width); padding: 2.4rem 0 0 0.4rem }
 }

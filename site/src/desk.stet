@@ -49,7 +49,14 @@ live prompt = match session.stage {
 live retries = verdict.worth_retrying(session.current)
 
 pub view Desk() {
-  <div class="prompt" aria-live="polite" aria-atomic="true">
+  // On a phone, the button that was pressed may be far below the new question.
+  task show_prompt {
+    restart on @prompt
+
+    Window.scroll_into_view("prompt")
+  }
+
+  <div id="prompt" class="prompt" aria-live="polite" aria-atomic="true">
     <p class="legend">{@prompt.legend}</p>
     <h2>{@prompt.heading}</h2>
     <p class="detail" class.asks={session.stage is :asking(_)}>{@prompt.detail}</p>

@@ -37,15 +37,23 @@
 .lamp.lit { border-color: var(--amber-off); background: var(--amber-wash); color: var(--amber) }
 .lamp.lit::before { background: var(--amber); box-shadow: 0 0 7px var(--amber-edge) }
 
+.pips { display: none; flex-wrap: wrap; align-items: center; gap: 0.3rem 0.2rem }
+.pips i { width: 0.4rem; height: 0.4rem; border-radius: 50%; background: var(--amber-off); transition: background 0.6s }
+.pips .lit { background: var(--amber) }
+.pips .legend { margin-left: 0.5rem }
+
 @media (hover: hover) {
   .lamp:hover { border-color: var(--amber-edge) }
 }
 
 @media (width < 66rem) {
+  .pips { display: flex }
   .bank { grid-template-columns: repeat(auto-fill, minmax(12.5rem, 1fr)) }
 }
 
 @media (width < 44rem) {
+  .pips { position: absolute; top: 1rem; left: calc(var(--figure-width) + 0.4rem) }
+  .pips .legend { flex-basis: 100%; margin: 0 }
   .bank { grid-template-columns: 1fr; gap: 0.3rem }
   .bank li { flex-wrap: nowrap; align-items: center }
   .bank .legend { flex-basis: 5.6rem }

@@ -35,6 +35,14 @@ pub view Lamps() {
   if @opened is some(fault) { <FaultCard fault={fault} on.close={@opened = none}/> }
 }
 
+// The same lamps in miniature, for a screen that's too small to show the bank beside the question.
+pub view Pips() {
+  <div class="pips" aria-hidden="true">
+    for fault in Fault.all { <i class.lit={session.suspects.has(fault)}></i> }
+    <span class="legend">"{session.suspects.size} in play"</span>
+  </div>
+}
+
 view Lamp(fault: Fault, on.open) {
   live is_lit = session.suspects.has(fault)
   live state = if @is_lit { "in play" } else { "cleared" }

@@ -34,4 +34,21 @@ button:active { background: var(--amber-wash) }
 /* It fills the gap after three answers, and has a row to itself after four. */
 .unsure:nth-child(odd) { grid-column: 1 / -1 }
 
-kbd { position: absolute; top: 0.4rem; right: 0.4rem; color: var(--amber-soft) }
+kbd {
+  position: absolute;
+  top: 0.25rem;
+  right: 0.2rem;
+  border: 0;
+  background: none;
+  box-shadow: none;
+  color: var(--amber-soft);
+  font: 0.72rem/1 var(--font-legend);
+}
+
+@media (width < 44rem) {
+  .answer { gap: 0.3rem; padding-inline: 0.35rem; font-size: 0.95rem }
+}
+
+@media (width < 22.5rem) {
+  .answer { flex-direction: column; gap: 0.1rem; font-size: 0.85rem; text-align: center }
+}

@@ -16,5 +16,5 @@ input::-moz-range-thumb { width: 0.8rem; height: 1.4rem; border: 0; border-radiu
 
 @media (width < 44rem) {
   button { padding-inline: 0.5rem; font-size: 0.8rem }
-  input { width: 4.5rem }
+  input { width: min(4.5rem, 18vw) }
 }
