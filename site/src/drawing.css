@@ -20,10 +20,15 @@ text {
   letter-spacing: 0.06em;
   text-anchor: middle;
   text-transform: uppercase;
+
+  /* A dark halo keeps a label legible where a string passes behind it. */
+  stroke: var(--panel);
+  stroke-width: 6;
+  paint-order: stroke;
 }
 
 @media (width < 44rem) {
-  text { font-size: 19px; letter-spacing: -0.04em; text-transform: none; stroke: var(--panel); stroke-width: 6; paint-order: stroke }
+  text { font-size: 19px; letter-spacing: -0.04em; text-transform: none }
   .side { font-size: 24px }
   .bar { stroke-width: 12 }
   .arrow { stroke-width: 4 }

@@ -34,7 +34,7 @@ pub view Drawing(pose: Pose, suspects: [Fault]) {
       for string in String.all if is_on_far_side(string) {
         <Thread pose={pose} string={string} glow={glow(string, suspects)}/>
       }
-      <King pose={pose} lit={@lit}/>
+      <King pose={pose} lit={@lit} is_from_behind={preferences.is_from_behind}/>
       for string in String.all if not is_on_far_side(string) {
         <Thread pose={pose} string={string} glow={glow(string, suspects)}/>
       }

@@ -18,7 +18,7 @@ pub view Figure() {
     <figcaption>
       match session.stage {
         :asking(_) => "A sound king does this. Lit strings are still suspect."
-        :found(_) => "The ring marks the string to mend."
+        :found(_) => "The ring marks what to mend."
         :tied(_) => "The fault is in what's still lit."
         :no_fit => "No string is left to suspect."
       }

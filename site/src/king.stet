@@ -1,11 +1,10 @@
 // The line drawing of the king, without his strings.
 import ./point { Point }
 import ./pose { Limb, Pose }
-import ./preferences
 import ./rig { String }
 
 // Each part of him is dim unless its string is among those that are `lit`.
-pub view King(pose: Pose, lit: [String]) {
+pub view King(pose: Pose, lit: [String], is_from_behind: Bool) {
   <g class="king">
     <path class="floor" d="M-130 630H130"/>
     <g class="cloak" transform="translate(0 {pose.sag()})">
@@ -15,7 +14,9 @@ pub view King(pose: Pose, lit: [String]) {
     for string in [String.left_knee, String.right_knee] {
       <g data-part={string.name} class.lit={lit.has(string)}><Leg limb={pose.leg(string)}/></g>
     }
-    <g data-part="back" class.lit={lit.has(:back)} transform="translate(0 {pose.sag()})"><Body/></g>
+    <g data-part="back" class.lit={lit.has(:back)} transform="translate(0 {pose.sag()})">
+      <Body is_from_behind={is_from_behind}/>
+    </g>
     for string in [String.left_hand, String.right_hand] {
       <g data-part={string.name} class.lit={lit.has(string)}><Arm limb={pose.arm(string)}/></g>
     }
@@ -24,25 +25,25 @@ pub view King(pose: Pose, lit: [String]) {
       class.lit={lit.has(:head)}
       transform="translate({pose.neck().svg()}) rotate({pose.loll()})"
     >
-      <Head lift={pose.lift(:head)}/>
+      <Head lift={pose.lift(:head)} is_from_behind={is_from_behind}/>
     </g>
   </g>
 }
 
-view Body() {
+view Body(is_from_behind: Bool) {
   <path d="M-8 292V320H8V292"/>
   <path d="M-42 322Q0 306 42 322Q42 372 30 406L50 464Q0 480-50 464L-30 406Q-42 372-42 322Z"/>
   <path d="M-31 402Q0 408 31 402L33 415Q0 421-33 415Z"/>
   <path d="M-42 322Q0 306 42 322Q34 354 0 356Q-34 354-42 322Z"/>
   <path class="trim" d="M-46 453Q0 468 46 453M-16 420L-23 459M16 420L23 459M0 422V460"/>
   <path class="trim" d="M-29 327v5M-20 338v5M29 327v5M20 338v5"/>
-  if not preferences.is_from_behind { <path d="M-7 403H7V420H-7ZM0 368L8 379L0 390L-8 379Z"/> }
+  if not is_from_behind { <path d="M-7 403H7V420H-7ZM0 368L8 379L0 390L-8 379Z"/> }
 }
 
 // It's drawn from the neck.
-view Head(lift: F64) {
+view Head(lift: F64, is_from_behind: Bool) {
   <path d="M-26-58Q-42-40-35-22Q-40-10-26-10H26Q40-10 35-22Q42-40 26-58Z"/>
-  if preferences.is_from_behind {
+  if is_from_behind {
     <path d="M-18-48Q-26-32-19-16M-6-48Q-10-32-6-16M6-48Q10-32 6-16M18-48Q26-32 19-16"/>
   } else {
     <Face lift={lift}/>

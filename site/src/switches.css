@@ -4,15 +4,29 @@ button[aria-pressed="true"] { color: var(--amber); box-shadow: inset 0 0 0 1px v
 .dimmer { display: flex; flex: none; align-items: center; gap: 0.4rem; color: var(--amber-soft) }
 
 /* A browser's own slider has a pale track, which would be the brightest thing in the wings. */
-input {
+input { appearance: none; width: 7rem; height: 2.75rem; background: none }
+input::-webkit-slider-runnable-track { height: 2px; background: var(--amber-spent) }
+input::-moz-range-track { height: 2px; background: var(--amber-spent) }
+
+input::-webkit-slider-thumb {
   appearance: none;
-  width: 7rem;
-  height: 2.75rem;
-  background: linear-gradient(var(--amber-spent) 0 0) center / 100% 2px no-repeat;
+  width: 14px;
+  height: 22px;
+  margin-top: -10px;
+  border: 1px solid var(--amber-soft);
+  border-radius: 3px;
+  background: var(--amber-off);
+  box-shadow: none;
 }
 
-input::-webkit-slider-thumb { appearance: none; width: 0.8rem; height: 1.4rem; border-radius: 3px; background: var(--amber-edge) }
-input::-moz-range-thumb { width: 0.8rem; height: 1.4rem; border: 0; border-radius: 3px; background: var(--amber-edge) }
+input::-moz-range-thumb {
+  width: 12px;
+  height: 20px;
+  border: 1px solid var(--amber-soft);
+  border-radius: 3px;
+  background: var(--amber-off);
+  box-shadow: none;
+}
 
 @media (width < 44rem) {
   button { padding-inline: 0.5rem; font-size: 0.8rem }

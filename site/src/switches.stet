@@ -8,7 +8,7 @@ pub view Switches() {
     aria-pressed={preferences.is_from_behind}
     on.click={preferences.turn_round()}
   >
-    <Icon name={icons.flip_horizontal_2}/>
+    <Icon name={icons.eye}/>
     "From behind"
   </button>
   <label class="dimmer">

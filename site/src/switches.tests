@@ -33,3 +33,9 @@ test "the dimmer sets the brightness, and both switches are remembered" {
   expect tab.value("Brightness") == "50"
   expect tab.attribute("From behind", "aria-pressed") == "true"
 }
+
+test "seen from behind, the close-ups of his head still show his face" {
+  tab = open_tab("/")
+  press_each(tab, ["From behind", "His head droops"])
+  expect tab.count(css(".answer .face")) == 3 and tab.count(css("figure .face")) == 0
+}

@@ -23,9 +23,15 @@ table crop_for(test: Test, sign: Sign) -> Crop {
 }
 
 pub view Thumbnail(test: Test, sign: Sign) {
-  <svg class="thumbnail" viewBox={crop_for(test, sign).view_box} aria-hidden="true">
+  live crop = crop_for(test, sign)
+  live pose = Pose { test, fault: motion.example_of(test, sign) }
+
+  // A close-up keeps his face, since the back of his head doesn't show where he's looking.
+  live is_from_behind = preferences.is_from_behind and @crop != :head
+
+  <svg class="thumbnail" viewBox={@crop.view_box} aria-hidden="true">
     <g transform="scale({preferences.mirror} 1)">
-      <King pose={Pose { test, fault: motion.example_of(test, sign) }} lit={String.all}/>
+      <King pose={@pose} lit={String.all} is_from_behind={@is_from_behind}/>
     </g>
   </svg>
 }
