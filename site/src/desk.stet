@@ -1,6 +1,7 @@
 // The part of the panel that speaks: it asks the next test, or says what was found.
 import ./key
 import ./question { Question }
+import ./repair_check { RepairCheck }
 import ./repairs
 import ./rig { Fault }
 import ./session
@@ -65,11 +66,15 @@ pub view Desk() {
     :asking(test) => <Question test={test}/>
     :found(fault) => {
       <RepairNote fault={fault}/>
-      <Confirmation/>
+      if session.open_test is some(test) {
+        <Confirmation test={test}/>
+      } else {
+        <RepairCheck fault={fault}/>
+      }
     }
     :tied(faults) => {
       <Tie faults={faults}/>
-      <Confirmation/>
+      if session.open_test is some(test) { <Confirmation test={test}/> }
     }
     :no_fit => {}
   }
@@ -99,9 +104,7 @@ view Tie(faults: [Fault]) {
   </div>
 }
 
-view Confirmation() {
-  test = verdict.confirming_test(session.current) else return
-
+view Confirmation(test: key.Test) {
   <div class="confirmation">
     <h3 class="legend">"Nothing has looked wrong yet. To be sure:"</h3>
     <p>"{key.instruction(test)} {key.question(test)}"</p>

@@ -16,6 +16,16 @@ test "the dragging left foot is traced, and gets its repair note" {
   expect tab.count(css(".answer")) == 0
 }
 
+test "a repair comes with a test of whether it has worked" {
+  tab = open_tab("/")
+  press_each(tab, ["One hand hangs low", "His left, all the way", "Neither one"])
+  expect tab.texts(css(".repair-check p")) == [
+    "Rock the hand bar, right end up. Which hand lifts?",
+    "Still wrong: Neither one",
+    "Mended: His right, all the way",
+  ]
+}
+
 test "two faults that no test separates are both shown, each with its repair" {
   tab = open_tab("/")
   press_each(tab, ["Nothing, he hangs true", "He sinks, with no nod"])

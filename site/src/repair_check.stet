@@ -1,0 +1,24 @@
+// How to tell that a repair has worked, before he goes back on.
+import ./key
+import ./rig { Fault }
+import ./thumbnail { Thumbnail }
+
+pub view RepairCheck(fault: Fault) {
+  live test = key.telltale(fault)
+
+  <div class="repair-check">
+    <h3 class="legend">"Before he goes back on"</h3>
+    <p>"{key.instruction(@test)} {key.question(@test)}"</p>
+    <div class="outcomes">
+      <Outcome title="Still wrong" test={@test} sign={key.sign_of(@test, fault)}/>
+      <Outcome title="Mended" test={@test} sign={key.sound_sign(@test)}/>
+    </div>
+  </div>
+}
+
+view Outcome(title: Str, test: key.Test, sign: key.Sign) {
+  <div class="outcome">
+    <Thumbnail test={test} sign={sign}/>
+    <p><span class="legend">"{title}: "</span>{sign.label}</p>
+  </div>
+}
