@@ -1,5 +1,7 @@
-import test_tabs { css, open_tab }
+import test_tabs { css, open_tab, wait }
+import ./key
 import ./rig { Fault }
+import ./session
 import ./steps { lit_lamps, press_each, prompt, tally }
 
 with test_tabs
@@ -81,4 +83,21 @@ test "on a phone, starting over from far down the page brings the question into 
   tab.resize(390, 600)
   press_each(tab, ["Nothing, he hangs true", "He sinks, with no nod", "Start over"])
   expect tab.bounding_box(css(".prompt")).y >= 0.0
+}
+
+test "after any fumbling in the dark, the lamps agree with the answers that are listed" {
+  set_time_limit(120s)
+  tab = open_tab("/")
+  for _ in 0..30 {
+    tab.run_random_steps(5)
+    wait(session.settle_time)
+    tab.press("escape")
+    listed = tab.texts(css(".said"))
+    expect lit_lamps(tab) == Fault.all.filter(fault => listed.all(line => could_say(fault, line)))
+  }
+}
+
+fn could_say(fault: Fault, line: Str) -> Bool {
+  line.ends_with("Couldn't tell")
+    or key.Test.all.any(test => line == "{test.title}: {key.sign_of(test, fault).label}")
 }

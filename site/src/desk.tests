@@ -81,3 +81,27 @@ test "answers that disagree name no fault" {
   expect lit_lamps(tab).is_empty()
   expect tab.count(css(".repair")) == 0
 }
+
+// These were worked out by hand from the stringing plan.
+const trails: [(Str, Str)] = [
+  ("His head droops/Only as far as level", "Head string slack"),
+  ("His head droops/It stays on his chest", "Head string snapped"),
+  ("One hand hangs low/His left, only a little", "Left hand string slack"),
+  ("One hand hangs low/Neither one", "Left hand string snapped"),
+  ("One hand hangs low/His left, all the way/His right, only a little", "Right hand string slack"),
+  ("One hand hangs low/His left, all the way/Neither one", "Right hand string snapped"),
+  ("One foot drags/His left, only a little", "Left knee string slack"),
+  ("One foot drags/Neither one", "Left knee string snapped"),
+  ("One foot drags/His left, all the way/His right, only a little", "Right knee string slack"),
+  ("One foot drags/His left, all the way/Neither one", "Right knee string snapped"),
+  ("Nothing, he hangs true/He nods/His right, all the way", "Knee strings crossed"),
+  ("Nothing, he hangs true/He nods/His left, all the way", "Hand strings crossed"),
+]
+
+test "each fault that can be singled out is reached by describing it" {
+  (answers, title) = each(trails)
+  tab = open_tab("/")
+  press_each(tab, answers.split('/').list())
+  expect steps.prompt(tab)[..2] == ["Fault found", title]
+  expect lit_lamps(tab).map(fault => "{fault.title}") == [title]
+}
