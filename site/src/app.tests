@@ -88,6 +88,7 @@ test "on a phone, starting over from far down the page brings the question into 
 test "after any fumbling in the dark, the lamps agree with the answers that are listed" {
   set_time_limit(120s)
   tab = open_tab("/")
+  tab.set_frame_rate(4)
   for _ in 0..30 {
     tab.run_random_steps(5)
     wait(session.settle_time)

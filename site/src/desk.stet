@@ -35,7 +35,7 @@ live prompt = match session.stage {
   :no_fit => if verdict.has_seen_trouble(session.current) {
     Prompt {
       legend: "No match",
-      heading: "No one fault fits",
+      heading: "No single fault fits",
       detail: "Take back the answer you're least sure of. If they all stand, he has more than one fault, or one that this key doesn't know.",
     }
   } else {

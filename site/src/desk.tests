@@ -77,7 +77,7 @@ test "a king with nothing wrong gets the all clear" {
 test "answers that disagree name no fault" {
   tab = open_tab("/")
   press_each(tab, ["One foot drags", "His right, all the way"])
-  expect steps.prompt(tab)[1] == "No one fault fits"
+  expect steps.prompt(tab)[1] == "No single fault fits"
   expect lit_lamps(tab).is_empty()
   expect tab.count(css(".repair")) == 0
 }

@@ -14,6 +14,7 @@ pub fn Answer.rules_out(self, fault: Fault) -> Bool {
 
 pub type Inquiry { pub readonly answers: List<Answer> }
   // No test has two answers.
+  // allow(slow-guard): There are nine tests, so any tenth answer fails this at once.
   claim every later in 0..@answers.size {
     every earlier in 0..later { @answers[earlier].test != @answers[later].test }
   }

@@ -1,7 +1,7 @@
 .tally { margin-bottom: 0.9rem; line-height: 1 }
 .tally strong { font: 400 2.4rem/1 var(--font-legend) }
 
-.bank { display: grid; gap: clamp(0.5rem, 1.6vh, 1.2rem); padding: 0; list-style: none }
+.bank { display: grid; gap: clamp(0.5rem, 1.35vh, 1.2rem); padding: 0; list-style: none }
 .bank li { display: flex; flex-wrap: wrap; gap: 0.3rem; margin: 0 }
 .bank .legend { flex-basis: 100%; transition: color 0.6s }
 .bank li:not(:has(.lit)) .legend { color: var(--amber-spent) }

@@ -11,6 +11,8 @@ pub fn stage_of(inquiry: Inquiry) -> Stage {
   claim (result is :found(_)) == (inquiry.suspects().size == 1)
   claim if result is :found(fault) { inquiry.suspects() == [fault] }
 
+  claim if result is :asking(test) { next_test(inquiry) == test }
+
   // A tie has every suspect in it, and no test that's left could separate them.
   claim if result is :tied(faults) {
     faults == inquiry.suspects()
