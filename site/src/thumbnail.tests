@@ -1,4 +1,4 @@
-import test_tabs { BrowserTab, open_tab }
+import test_tabs { BrowserTab, css, open_tab }
 import ./steps { number_at, press_each }
 
 // How far his left hand or foot is above his right, in the picture on each answer.
@@ -21,4 +21,23 @@ test "each answer's picture shows what its words say" with test_tabs {
   // A dragging foot is up on its toe, so its ankle is a little higher.
   press_each(tab, ["Start over", "One foot drags"])
   expect left_leads(tab, "knee") == [76.0, 30.0, -76.0, 14.0]
+}
+
+// Where a part of him is put, in the picture on each of three answers.
+fn placings(tab: BrowserTab, part: Str) -> List<Text> {
+  [1, 2, 3].filter_map(
+    place => tab.attribute(css(".answer:nth-child({place}) [data-part={part}]"), "transform")
+  )
+}
+
+test "the pictures of his head lift, nod, loll and sink as their words say" with test_tabs {
+  (up, level) = ("translate(0.0 297.0) rotate(0)", "translate(0.0 306.0) rotate(0)")
+  (nodding, lolling) = ("translate(0.0 315.0) rotate(0)", "translate(0.0 315.0) rotate(-26)")
+  sunk = "translate(0.0 340.0) rotate(0)"
+
+  tab = open_tab("/")
+  press_each(tab, ["His head droops"])
+  expect placings(tab, "head") == [up, level, lolling]
+  press_each(tab, ["Start over", "Nothing, he hangs true"])
+  expect placings(tab, "head") == [nodding, sunk, lolling]
 }
