@@ -55,9 +55,10 @@ test "saved answers that can't be trusted are dropped" {
   expect tally(tab) == "4 of 14 in play"
 
   answered_twice = `{"answers":[{"test":"hang","seen":"hand_low"},{"test":"hang","seen":null}]}`
-  tab.store(:session, "inquiry", each("nonsense", answered_twice))
+  not_on_offer = `{"answers":[{"test":"hang","seen":"nods"}]}`
+  tab.store(:session, "inquiry", each("nonsense", answered_twice, not_on_offer))
   tab.reload()
-  expect tally(tab) == "14 of 14 in play"
+  expect tally(tab) == "14 of 14 in play" and tab.count(css(".said")) == 0
 }
 
 test "the key still works when the browser won't save anything" {

@@ -6,6 +6,8 @@ import ./rig { Fault }
 
 // `seen` is none if the puppeteer couldn't tell.
 pub data Answer { key test: Test, seen: Sign? }
+  where if seen is some(sign) { test.signs.has(sign) }, "must be a sign that its test offers"
+
 Answer is Json
 
 pub fn Answer.rules_out(self, fault: Fault) -> Bool {

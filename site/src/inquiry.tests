@@ -38,3 +38,13 @@ test "taking back an answer that was never given changes nothing" {
   inquiry.take_back(:nod)
   expect inquiry.suspects() == knee_faults
 }
+
+test "a saved answer is read back exactly if its test offers its sign" {
+  (test, sign) = (each(Test.all), each(Sign.all))
+  saved = "\{\"answers\":[\{\"test\":\"{test.name}\",\"seen\":\"{sign.name}\"}]}"
+  if test.signs.has(sign) {
+    expect json.try_decode<Inquiry>(saved) == answered([(test, sign)])
+  } else {
+    expect json.try_decode<Inquiry>(saved) is none
+  }
+}

@@ -1,4 +1,6 @@
 // The keys, for someone who has a marionette in the other hand.
+must only panic explicitly
+
 import widgets/shortcuts { Command }
 import ./inquiry { Answer }
 import ./session

@@ -1,4 +1,6 @@
 // One test, and the answers to it.
+must only panic explicitly
+
 import ./inquiry { Answer }
 import ./key { Test }
 import ./session
