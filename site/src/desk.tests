@@ -54,6 +54,20 @@ test "someone who can never tell is left with every fault" {
   expect tab.count(css(".retries button")) == 9
 }
 
+test "each of the nine tests is asked in its own words, with its own answers" {
+  tab = open_tab("/")
+  var unasked: List<key.Test> = key.Test.all
+  while not unasked.is_empty() {
+    lines = steps.prompt(tab)
+    test =
+      unasked.first_where(it => lines[0].ends_with(it.title)) else panic("{lines[0]} isn't new")
+    expect lines[1] == key.instruction(test) and lines[2] == key.question(test)
+    expect tab.texts(css(".answer > span")) == test.signs.map(sign => "{sign.label}")
+    unasked.retain(other => other != test)
+    press_each(tab, ["I can't tell"])
+  }
+}
+
 const all_looks_well: [Str] = ["Nothing, he hangs true", "He nods", "His left, all the way"]
 
 test "a fault that's found by elimination can be confirmed" {
