@@ -30,6 +30,8 @@ pub fn Inquiry.new() -> Inquiry {
 }
 
 pub fn Inquiry.has_answered(self, test: Test) -> Bool {
+  claim result == (any answer in @answers { answer.test == test })
+
   @answers.any(answer => answer.test == test)
 }
 
@@ -44,6 +46,9 @@ pub fn Inquiry.suspects(self) -> List<Fault> {
       answer.seen is none or answer.seen == sign_of(answer.test, fault)
     })
   }
+
+  // None is listed twice, so the page can show its size as a count.
+  claim result.size == Fault.all.count(fault => @is_in_play(fault))
 
   Fault.all.filter(fault => @is_in_play(fault))
 }
@@ -67,7 +72,11 @@ pub fn Inquiry.give(edit self, answer: Answer) {
 // The faults that are out of play because of this test's answer, and no other.
 pub fn Inquiry.cleared_only_by(self, test: Test) -> List<Fault> {
   claim every fault: Fault {
-    result.has(fault) == (not @is_in_play(fault) and @fits_all_but(test, fault))
+    result.has(fault)
+      == (not @suspects().has(fault)
+        and (every answer in @answers {
+          if answer.rules_out(fault) { answer.test == test }
+        }))
   }
 
   Fault.all.filter(fault => not @is_in_play(fault) and @fits_all_but(test, fault))
