@@ -32,18 +32,15 @@ live prompt = match session.stage {
       "Only a test where you couldn't tell would narrow it down."
     },
   }
-  :no_fit => if verdict.has_seen_trouble(session.current) {
-    Prompt {
-      legend: "No match",
-      heading: "No single fault fits",
-      detail: "Take back the answer you're least sure of. If they all stand, he has more than one fault, or one that this key doesn't know.",
-    }
-  } else {
-    Prompt {
-      legend: "All clear",
-      heading: "His strings seem sound",
-      detail: "Every fault is cleared. If he still moves badly, look for a stiff joint or a caught costume.",
-    }
+  :all_clear => Prompt {
+    legend: "All clear",
+    heading: "His strings seem sound",
+    detail: "Every fault is cleared. If he still moves badly, look for a stiff joint or a caught costume.",
+  }
+  :no_fit => Prompt {
+    legend: "No match",
+    heading: "No single fault fits",
+    detail: "Take back the answer you're least sure of. If they all stand, he has more than one fault, or one that this key doesn't know.",
   }
 }
 
@@ -76,7 +73,7 @@ pub view Desk() {
       <Tie faults={faults}/>
       if session.open_test is some(test) { <Confirmation test={test}/> }
     }
-    :no_fit => {}
+    :all_clear | :no_fit => {}
   }
 }
 

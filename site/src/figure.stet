@@ -8,7 +8,7 @@ pub view Figure() {
   live pose = match session.stage {
     :asking(test) => Pose { test }
     :found(fault) => Pose { test: key.telltale(fault), fault }
-    :tied(_) | :no_fit => Pose { test: :hang }
+    :tied(_) | :all_clear | :no_fit => Pose { test: :hang }
   }
 
   <figure>
@@ -20,7 +20,7 @@ pub view Figure() {
         :asking(_) => "A sound king does this. Lit strings are still suspect."
         :found(_) => "The ring marks what to mend."
         :tied(_) => "The fault is in what's still lit."
-        :no_fit => "No string is left to suspect."
+        :all_clear | :no_fit => "No string is left to suspect."
       }
     </figcaption>
   </figure>

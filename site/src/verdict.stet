@@ -4,10 +4,18 @@ import ./inquiry { Inquiry }
 import ./key { Test, sign_of, sound_sign }
 import ./rig { Fault }
 
-pub type Stage = asking(Test) | found(Fault) | tied(List<Fault>) | no_fit
+pub type Stage = asking(Test) | found(Fault) | tied(List<Fault>) | all_clear | no_fit
+
+// Every answer is one that could be given about a king with nothing wrong.
+spec fn looks_sound(inquiry: Inquiry) -> Bool {
+  every answer in inquiry.answers {
+    answer.seen is none or answer.seen == sound_sign(answer.test)
+  }
+}
 
 pub fn stage_of(inquiry: Inquiry) -> Stage {
-  claim (result is :no_fit) == inquiry.suspects().is_empty()
+  claim (result is :all_clear) == (inquiry.suspects().is_empty() and looks_sound(inquiry))
+  claim (result is :no_fit) == (inquiry.suspects().is_empty() and not looks_sound(inquiry))
   claim (result is :found(_)) == (inquiry.suspects().size == 1)
   claim if result is :found(fault) { inquiry.suspects() == [fault] }
 
@@ -21,9 +29,33 @@ pub fn stage_of(inquiry: Inquiry) -> Stage {
 
   suspects = inquiry.suspects()
   match suspects {
-    [] => :no_fit
+    [] => if has_seen_trouble(inquiry) { :no_fit } else { :all_clear }
     [fault] => :found(fault)
     else => if next_test(inquiry) is some(test) { :asking(test) } else { :tied(suspects) }
+  }
+}
+
+// The harm to avoid is sending him back on with a fault. Before the all clear, each one has been
+// looked for in a test that would have shown it, and he did what a sound king does.
+pub proof fn the_all_clear_is_earned(inquiry: Inquiry, fault: Fault) {
+  require stage_of(inquiry) is :all_clear
+  claim any answer in inquiry.answers {
+    answer.seen == sound_sign(answer.test)
+      and sign_of(answer.test, fault) != sound_sign(answer.test)
+  }
+}
+
+// Whatever was skipped or taken back, right answers never end in a verdict that misses his fault.
+pub proof fn right_answers_get_the_right_verdict(inquiry: Inquiry, real: Fault) {
+  require every answer in inquiry.answers {
+    answer.seen is none or answer.seen == sign_of(answer.test, real)
+  }
+
+  claim match stage_of(inquiry) {
+    :asking(_) => true
+    :found(fault) => fault == real
+    :tied(faults) => faults.has(real)
+    :all_clear | :no_fit => false
   }
 }
 
@@ -39,7 +71,9 @@ pub fn worth_retrying(inquiry: Inquiry) -> List<Test> {
   unclear.filter(test => separates(test, inquiry.suspects()))
 }
 
-pub fn has_seen_trouble(inquiry: Inquiry) -> Bool {
+fn has_seen_trouble(inquiry: Inquiry) -> Bool {
+  claim result == not looks_sound(inquiry)
+
   inquiry.answers.any(answer => answer.seen is some(sign) and sign != sound_sign(answer.test))
 }
 
