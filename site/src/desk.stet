@@ -45,6 +45,7 @@ live prompt = match session.stage {
 }
 
 live retries = verdict.worth_retrying(session.current)
+live is_unconfirmed = verdict.is_unconfirmed(session.current)
 
 pub view Desk() {
   // On a phone, the button that was pressed may be far below the new question.
@@ -63,15 +64,12 @@ pub view Desk() {
     :asking(test) => <Question test={test}/>
     :found(fault) => {
       <RepairNote fault={fault}/>
-      if session.open_test is some(test) {
-        <Confirmation test={test}/>
-      } else {
-        <RepairCheck fault={fault}/>
-      }
+      if @is_unconfirmed { <Confirmation/> }
+      if session.open_test is none { <RepairCheck fault={fault}/> }
     }
     :tied(faults) => {
       <Tie faults={faults}/>
-      if session.open_test is some(test) { <Confirmation test={test}/> }
+      if @is_unconfirmed { <Confirmation/> }
     }
     :all_clear | :no_fit => {}
   }
@@ -84,13 +82,7 @@ pub view RepairNote(fault: Fault) {
 }
 
 view Tie(faults: [Fault]) {
-  if not @retries.is_empty() {
-    <div class="retries">
-      for test in @retries {
-        <button on.click={session.take_back(test)}>"Retry {test.title.lower_ascii()}"</button>
-      }
-    </div>
-  }
+  <Retries tests={@retries}/>
   <div class="tie">
     for fault in faults {
       <details open={faults.size <= most_open_notes}>
@@ -101,10 +93,25 @@ view Tie(faults: [Fault]) {
   </div>
 }
 
-view Confirmation(test: key.Test) {
+view Retries(tests: [key.Test]) {
+  if not tests.is_empty() {
+    <div class="retries">
+      for test in tests {
+        <button on.click={session.take_back(test)}>"Retry {test.title.lower_ascii()}"</button>
+      }
+    </div>
+  }
+}
+
+view Confirmation() {
   <div class="confirmation">
     <h3 class="legend">"Nothing has looked wrong yet. To be sure:"</h3>
-    <p>"{key.instruction(test)} {key.question(test)}"</p>
-    <Question test={test}/>
+    if session.open_test is some(test) {
+      <p>"{key.instruction(test)} {key.question(test)}"</p>
+      <Question test={test}/>
+    } else {
+      <p>"Retry a test where you couldn't tell."</p>
+      <Retries tests={verdict.confirming_retries(session.current)}/>
+    }
   </div>
 }

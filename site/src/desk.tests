@@ -88,6 +88,41 @@ test "a king with nothing wrong gets the all clear" {
   expect steps.prompt(tab)[1] == "His strings seem sound"
 }
 
+const warning = "Nothing has looked wrong yet. To be sure:"
+
+test "not being able to confirm a fault keeps the warning, and offers the tests again" {
+  tab = open_tab("/")
+  press_each(tab, all_looks_well)
+  press_each(tab, ["I can't tell"])
+  expect tab.is_visible(warning) and tab.count(css(".retries")) == 0
+  expect tab.texts(css(".confirmation p")) == ["Rock the hand bar, right end up. Which hand lifts?"]
+
+  press_each(tab, ["I can't tell"])
+  expect steps.prompt(tab)[1] == "Hand strings crossed" and tab.is_visible(warning)
+  expect tab.texts(css(".retries button")) == ["Retry left wave", "Retry right wave"]
+
+  (seen, heading) = each(
+    ("His right, all the way", "His strings seem sound"),
+    ("His left, all the way", "Hand strings crossed"),
+  )
+  press_each(tab, ["Retry right wave", seen])
+  expect steps.prompt(tab)[1] == heading and not tab.is_visible(warning)
+  expect tab.count(css(".retries")) == 0
+}
+
+test "a tie that has never shown itself has the warning too" {
+  tab = open_tab("/")
+  press_each(tab, ["Nothing, he hangs true", "I can't tell"])
+  press_each(tab, ["His left, all the way", "His left, all the way"])
+  expect lit_lamps(tab) == [:back_slack, :back_snapped] and tab.is_visible(warning)
+  expect tab.texts(css(".retries button")) == ["Retry nod"]
+
+  press_each(tab, ["Retry nod"])
+  expect tab.texts(css(".confirmation p")) == ["Tip the nose of the control down. Does he nod?"]
+  press_each(tab, ["He nods"])
+  expect steps.prompt(tab)[1] == "His strings seem sound"
+}
+
 test "answers that disagree name no fault" {
   tab = open_tab("/")
   press_each(tab, ["One foot drags", "His right, all the way"])

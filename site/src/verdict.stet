@@ -65,10 +65,13 @@ pub proof fn look_alikes_stay_together(inquiry: Inquiry, a: Fault, b: Fault) {
   claim inquiry.suspects().has(a) == inquiry.suspects().has(b)
 }
 
+fn unclear_tests(inquiry: Inquiry) -> List<Test> {
+  inquiry.answers.filter(answer => answer.seen is none).map(answer => answer.test)
+}
+
 // The tests that the puppeteer couldn't tell about, and that would narrow the suspects.
 pub fn worth_retrying(inquiry: Inquiry) -> List<Test> {
-  unclear = inquiry.answers.filter(answer => answer.seen is none).map(answer => answer.test)
-  unclear.filter(test => separates(test, inquiry.suspects()))
+  unclear_tests(inquiry).filter(test => separates(test, inquiry.suspects()))
 }
 
 fn has_seen_trouble(inquiry: Inquiry) -> Bool {
@@ -78,10 +81,23 @@ fn has_seen_trouble(inquiry: Inquiry) -> Bool {
 }
 
 // A fault can be the last one left without ever having shown itself, as happens when nothing is
-// wrong at all. This is a test in which it would show.
+// wrong at all. So can a tie.
+pub fn is_unconfirmed(inquiry: Inquiry) -> Bool {
+  stage_of(inquiry) is :found(_) | :tied(_) and not has_seen_trouble(inquiry)
+}
+
+fn would_confirm(test: Test, inquiry: Inquiry) -> Bool {
+  inquiry.suspects().all(fault => sign_of(test, fault) != sound_sign(test))
+}
+
+// An untried test in which the unconfirmed suspects would show.
 pub fn confirming_test(inquiry: Inquiry) -> Test? {
-  suspects = inquiry.suspects()
-  if suspects.is_empty() or has_seen_trouble(inquiry) { return none }
-  untried = Test.all.filter(test => not inquiry.has_answered(test))
-  untried.first_where(test => suspects.all(fault => sign_of(test, fault) != sound_sign(test)))
+  if not is_unconfirmed(inquiry) { return none }
+  Test.all.first_where(test => not inquiry.has_answered(test) and would_confirm(test, inquiry))
+}
+
+// The unclear tests in which they would show, apart from those that a tie already offers.
+pub fn confirming_retries(inquiry: Inquiry) -> List<Test> {
+  if not is_unconfirmed(inquiry) { return [] }
+  unclear_tests(inquiry).filter(test => would_confirm(test, inquiry) and not separates(test, inquiry.suspects()))
 }
