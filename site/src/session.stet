@@ -14,13 +14,7 @@ live saved = storage.slot("inquiry", Inquiry(), area: :session)
 pub live current = @saved.value
 pub live suspects = @current.suspects()
 pub live stage = verdict.stage_of(@current)
-
-// The test that can be answered now.
-pub live open_test = if @stage is :asking(test) {
-  some(test)
-} else {
-  verdict.confirming_test(@current)
-}
+pub live open_test = verdict.open_test(@current)
 
 pub fn give(answer: Answer) {
   var changed = copy @current

@@ -65,12 +65,27 @@ pub proof fn look_alikes_stay_together(inquiry: Inquiry, a: Fault, b: Fault) {
   claim inquiry.suspects().has(a) == inquiry.suspects().has(b)
 }
 
+spec fn was_unclear(test: Test, inquiry: Inquiry) -> Bool {
+  any answer in inquiry.answers { answer.test == test and answer.seen is none }
+}
+
+// Whichever suspect is the real one, this test would tell him from a sound king.
+spec fn shows_every_suspect(test: Test, inquiry: Inquiry) -> Bool {
+  every fault in inquiry.suspects() { sign_of(test, fault) != sound_sign(test) }
+}
+
 fn unclear_tests(inquiry: Inquiry) -> List<Test> {
+  claim every test: Test { result.has(test) == was_unclear(test, inquiry) }
+
   inquiry.answers.filter(answer => answer.seen is none).map(answer => answer.test)
 }
 
 // The tests that the puppeteer couldn't tell about, and that would narrow the suspects.
 pub fn worth_retrying(inquiry: Inquiry) -> List<Test> {
+  claim every test: Test {
+    result.has(test) == (was_unclear(test, inquiry) and separates(test, inquiry.suspects()))
+  }
+
   unclear_tests(inquiry).filter(test => separates(test, inquiry.suspects()))
 }
 
@@ -83,6 +98,8 @@ fn has_seen_trouble(inquiry: Inquiry) -> Bool {
 // A fault can be the last one left without ever having shown itself, as happens when nothing is
 // wrong at all. So can a tie.
 pub fn is_unconfirmed(inquiry: Inquiry) -> Bool {
+  claim result == (stage_of(inquiry) is :found(_) | :tied(_) and looks_sound(inquiry))
+
   stage_of(inquiry) is :found(_) | :tied(_) and not has_seen_trouble(inquiry)
 }
 
@@ -92,12 +109,71 @@ fn would_confirm(test: Test, inquiry: Inquiry) -> Bool {
 
 // An untried test in which the unconfirmed suspects would show.
 pub fn confirming_test(inquiry: Inquiry) -> Test? {
+  claim if result is some(test) {
+    is_unconfirmed(inquiry)
+      and not inquiry.has_answered(test)
+      and shows_every_suspect(test, inquiry)
+  }
+
+  claim if result is none and is_unconfirmed(inquiry) {
+    every test: Test {
+      inquiry.has_answered(test) or not shows_every_suspect(test, inquiry)
+    }
+  }
+
   if not is_unconfirmed(inquiry) { return none }
   Test.all.first_where(test => not inquiry.has_answered(test) and would_confirm(test, inquiry))
 }
 
 // The unclear tests in which they would show, apart from those that a tie already offers.
 pub fn confirming_retries(inquiry: Inquiry) -> List<Test> {
+  claim every test: Test {
+    result.has(test)
+      == (is_unconfirmed(inquiry)
+        and was_unclear(test, inquiry)
+        and shows_every_suspect(test, inquiry)
+        and not worth_retrying(inquiry).has(test))
+  }
+
   if not is_unconfirmed(inquiry) { return [] }
-  unclear_tests(inquiry).filter(test => would_confirm(test, inquiry) and not separates(test, inquiry.suspects()))
+  unclear_tests(inquiry)
+    .filter(test => would_confirm(test, inquiry) and not separates(test, inquiry.suspects()))
+}
+
+// The test that can be answered now.
+pub fn open_test(inquiry: Inquiry) -> Test? {
+  claim if result is some(test) { not inquiry.has_answered(test) }
+  claim result
+    == if stage_of(inquiry) is :asking(_) { next_test(inquiry) } else { confirming_test(inquiry) }
+
+  if stage_of(inquiry) is :asking(test) { test } else { confirming_test(inquiry) }
+}
+
+// A tie with nothing to retry says "No test can separate them", and that's true of all nine.
+pub proof fn a_tie_with_no_retry_is_final(inquiry: Inquiry, test: Test) {
+  require stage_of(inquiry) is :tied(_) and worth_retrying(inquiry).is_empty()
+  claim not separates(test, inquiry.suspects())
+}
+
+// The harm to avoid is restringing a sound king. Until he has the all clear, there's always a test
+// to do or to retry.
+pub proof fn a_sound_king_meets_no_dead_end(inquiry: Inquiry) {
+  require looks_sound(inquiry) and stage_of(inquiry) is not :all_clear
+  claim open_test(inquiry) is not none
+    or (stage_of(inquiry) is :tied(_) and not worth_retrying(inquiry).is_empty())
+    or not confirming_retries(inquiry).is_empty()
+
+  // A test that would show the first suspect has had no clear answer, or that would have cleared
+  // it.
+  prove not inquiry.suspects().is_empty()
+
+  fault = inquiry.suspects()[0]
+  test = key.telltale(fault)
+  prove inquiry.suspects().has(fault)
+  prove not inquiry.has_answered(test) or was_unclear(test, inquiry)
+  prove separates(test, inquiry.suspects()) or shows_every_suspect(test, inquiry)
+  prove if stage_of(inquiry) is :found(_) { not separates(test, inquiry.suspects()) }
+  prove open_test(inquiry) is not none
+    or worth_retrying(inquiry).has(test)
+    or confirming_retries(inquiry).has(test)
 }

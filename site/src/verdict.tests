@@ -1,0 +1,42 @@
+import ./inquiry { Answer }
+
+// The retries that the page has buttons for.
+fn retries(inquiry: Inquiry) -> List<Test> {
+  if open_test(inquiry) is none {
+    worth_retrying(inquiry) + confirming_retries(inquiry)
+  } else {
+    []
+  }
+}
+
+// `real` is none for a sound king.
+fn truth(test: Test, real: Fault?) -> key.Sign {
+  if real is some(fault) { sign_of(test, fault) } else { sound_sign(test) }
+}
+
+table right_verdict(real: Fault?) -> Stage {
+  none                                     => :all_clear
+  some(:back_slack) or some(:back_snapped) => :tied([:back_slack, :back_snapped])
+  some(fault)                              => :found(fault)
+}
+
+test "whichever tests are unclear at first, retrying them ends in the right verdict" {
+  real = Fault.all.get(each(0..=Fault.all.size))
+
+  // Each bit says whether one test is unclear.
+  for unclear in 0..(1 << Test.all.size) {
+    var inquiry = Inquiry()
+    while open_test(inquiry) is some(test) {
+      is_clear = (unclear >> Int(test)) % 2 == 0
+      inquiry.give(Answer { test, seen: if is_clear { truth(test, real) } else { none } })
+    }
+
+    while retries(inquiry).last() is some(test) {
+      inquiry.take_back(test)
+      expect open_test(inquiry) == test
+      inquiry.give(Answer { test, seen: truth(test, real) })
+    }
+
+    expect stage_of(inquiry) == right_verdict(real) and not is_unconfirmed(inquiry)
+  }
+}
