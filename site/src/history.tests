@@ -1,4 +1,4 @@
-import test_tabs { css, open_tab }
+import test_tabs { css, open_tab, wait }
 import ./rig { Fault }
 import ./steps { lit_lamps, press_each, prompt, tally }
 
@@ -52,4 +52,22 @@ test "the offer to undo goes once a new answer is given" {
   expect tab.is_visible("Undo")
   press_each(tab, ["His head droops"])
   expect not tab.is_visible("Undo")
+}
+
+test "the second half of a double tap on Undo takes nothing back" {
+  tab = open_tab("/")
+  press_each(tab, ["One foot drags", "Start over"])
+  tab.click("Undo")
+  tab.click("Take back level hang")
+  expect tab.texts(css(".said")) == ["Level hang: One foot drags"]
+}
+
+test "Undo isn't there for the second half of a double tap on Start over" {
+  tab = open_tab("/")
+  press_each(tab, ["One foot drags"])
+  tab.click("Start over")
+  wait(349ms)
+  expect not tab.is_visible("Undo")
+  wait(1ms)
+  expect tab.is_visible("Undo")
 }

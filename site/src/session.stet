@@ -19,20 +19,26 @@ pub live open_test = verdict.open_test(@current)
 pub fn give(answer: Answer) {
   var changed = copy @current
   changed.give(answer)
-  move_to(changed)
+  change_to(changed)
 }
 
 pub fn take_back(test: Test) {
   var changed = copy @current
   changed.take_back(test)
+  change_to(changed)
+}
+
+fn change_to(changed: Inquiry) {
+  if move_to.running { return }
+
+  // Once a new inquiry has begun, bringing back the old one would lose its answers.
+  offer_undo.stop()
   move_to(changed)
 }
 
 action move_to(changed: Inquiry) {
   skip if running
 
-  // Once a new inquiry has begun, bringing back the old one would lose its answers.
-  offer_undo.stop()
   @saved.set(changed)
   await sleep(settle_time)
 }
@@ -47,5 +53,6 @@ pub fn start_over() {
 action offer_undo(abandoned: Inquiry) {
   restart if running
 
-  if await toasts.show_with_button("Answers cleared", "Undo") { @saved.set(abandoned) }
+  await sleep(settle_time)
+  if await toasts.show_with_button("Answers cleared", "Undo") { move_to(abandoned) }
 }
