@@ -97,7 +97,9 @@ view Retries(tests: [key.Test]) {
   if not tests.is_empty() {
     <div class="retries">
       for test in tests {
-        <button on.click={session.take_back(test)}>"Retry {test.title.lower_ascii()}"</button>
+        <button on.click={session.carry_out(:take_back(test))}>
+          "Retry {test.title.lower_ascii()}"
+        </button>
       }
     </div>
   }

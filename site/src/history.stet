@@ -8,7 +8,7 @@ pub view History() {
     <div class="heading">
       <h3 class="legend">"Your answers"</h3>
       if not session.current.answers.is_empty() {
-        <button class="ghost" on.click={session.start_over()}>
+        <button class="ghost" on.click={session.carry_out(:start_over)}>
           <Icon name={icons.rotate_ccw}/>
           "Start over"
         </button>
@@ -40,7 +40,7 @@ view Entry(answer: Answer) {
     </div>
     <button
       aria-label="Take back {answer.test.title.lower_ascii()}"
-      on.click={session.take_back(answer.test)}
+      on.click={session.carry_out(:take_back(answer.test))}
     >
       "Take back"
       <small>

@@ -3,9 +3,8 @@ must only panic explicitly
 
 import widgets/shortcuts { Command }
 import ./inquiry { Answer }
+import ./request { Request }
 import ./session
-
-type Request = give(Answer) | take_back_last | start_over
 
 var listener = shortcuts.Listener()
 
@@ -31,12 +30,5 @@ pub fn press(event: KeyEvent) {
   // A key that's held down would go on to answer tests that haven't been done.
   if event.repeat { return }
   offered = commands()
-  request = @listener.press(event, offered) else return
-  match request {
-    :give(answer) => session.give(answer)
-    :take_back_last => if session.current.answers.last() is some(last) {
-      session.take_back(last.test)
-    }
-    :start_over => session.start_over()
-  }
+  if @listener.press(event, offered) is some(asked) { session.carry_out(asked) }
 }

@@ -1,8 +1,8 @@
 // The inquiry that's under way, and all that the page can do to it.
 import storage
 import widgets/toasts
-import ./inquiry { Answer, Inquiry }
-import ./key { Test }
+import ./inquiry { Inquiry }
+import ./request { Request, outcome }
 import ./verdict
 
 // A change puts new buttons under the finger, which the second half of a double tap mustn't press.
@@ -16,24 +16,15 @@ pub live suspects = @current.suspects()
 pub live stage = verdict.stage_of(@current)
 pub live open_test = verdict.open_test(@current)
 
-pub fn give(answer: Answer) {
-  var changed = copy @current
-  changed.give(answer)
-  change_to(changed)
-}
+pub fn carry_out(asked: Request) {
+  before = @current
+  changed = outcome(before, asked)
+  if move_to.running or changed == before { return }
 
-pub fn take_back(test: Test) {
-  var changed = copy @current
-  changed.take_back(test)
-  change_to(changed)
-}
-
-fn change_to(changed: Inquiry) {
-  if move_to.running { return }
-
-  // Once a new inquiry has begun, bringing back the old one would lose its answers.
+  // An offer to undo ends once a new inquiry has begun.
   offer_undo.stop()
   move_to(changed)
+  if asked is :start_over { offer_undo(before) }
 }
 
 action move_to(changed: Inquiry) {
@@ -43,16 +34,11 @@ action move_to(changed: Inquiry) {
   await sleep(settle_time)
 }
 
-pub fn start_over() {
-  abandoned = @current
-  if move_to.running or abandoned.answers.is_empty() { return }
-  move_to(Inquiry())
-  offer_undo(abandoned)
-}
-
 action offer_undo(abandoned: Inquiry) {
   restart if running
 
   await sleep(settle_time)
-  if await toasts.show_with_button("Answers cleared", "Undo") { move_to(abandoned) }
+  if await toasts.show_with_button("Answers cleared", "Undo") {
+    move_to(outcome(@current, :undo(abandoned)))
+  }
 }
