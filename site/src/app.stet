@@ -5,7 +5,34 @@ import ./history { History }
 import ./keyboard
 import ./lamps { Lamps, Pips }
 import ./preferences
+import ./request
+import ./session
 import ./switches { Switches }
+
+// These cover every handler, including any that's added later. The answers are only ever replaced
+// by the outcome of a request.
+claim never uses Storage.set except [
+  session.move_to,
+  preferences.set_brightness,
+  preferences.turn_round,
+]
+
+claim never uses session.move_to except [session.carry_out]
+
+claim before session.move_to(changed) {
+  any request.outcome(was, _) returned made { was == session.current and made == changed }
+}
+
+// The lamps, their cards, the drawing and the switches leave the answers alone.
+claim never uses session.carry_out except [desk.Desk, history.History, keyboard.press]
+
+// Undo needs its button to be pressed, and brings back just what starting over cleared.
+claim before request.outcome(_, asked) {
+  if asked is :undo(abandoned) {
+    toasts.show_with_button(button: "Undo") returned true
+      and request.outcome(abandoned, :start_over) called
+  }
+}
 
 view Page() {
   <div

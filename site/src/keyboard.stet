@@ -3,19 +3,38 @@ must only panic explicitly
 
 import widgets/shortcuts { Command }
 import ./inquiry { Answer }
+import ./key { Test }
 import ./request { Request }
 import ./session
 
 var listener = shortcuts.Listener()
 
-fn commands() -> List<Command<Request>> {
+spec fn is_key_for(answer: Answer, keys: Str) -> Bool {
+  sign = answer.seen else return keys == "0"
+  any place in 0..answer.test.signs.size {
+    answer.test.signs[place] == sign and keys == ["1", "2", "3", "4"][place]
+  }
+}
+
+fn commands(open_test: Test?) -> List<Command<Request>> {
+  // A key asks only for what's printed beside it.
+  claim every command in result {
+    match command.id {
+      :give(answer) => open_test == answer.test and is_key_for(answer, command.keys)
+      :take_back_last => command.keys == "backspace"
+      :start_over => command.keys == "s"
+      :take_back(_) | :undo(_) => false
+    }
+  }
+
   var offered: List<Command<Request>> = [
     Command { id: Request.take_back_last, label: "Take back", keys: "backspace" },
     Command { id: Request.start_over, label: "Start over", keys: "s" },
   ]
-  test = session.open_test else return offered
+  test = open_test else return offered
   for index, sign in test.signs {
     offered.push(Command {
+      // allow(slow-guard): A test has four signs at most.
       id: :give(Answer { test, seen: sign }),
       label: sign.label,
       keys: "{index + 1}",
@@ -29,6 +48,6 @@ fn commands() -> List<Command<Request>> {
 pub fn press(event: KeyEvent) {
   // A key that's held down would go on to answer tests that haven't been done.
   if event.repeat { return }
-  offered = commands()
+  offered = commands(session.open_test)
   if @listener.press(event, offered) is some(asked) { session.carry_out(asked) }
 }

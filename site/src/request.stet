@@ -3,7 +3,12 @@ import ./inquiry { Answer, Inquiry }
 import ./key { Test }
 import ./verdict { open_test }
 
-pub type Request = give(Answer) | take_back(Test) | take_back_last | start_over | undo(abandoned: Inquiry)
+pub type Request =
+  | give(Answer)
+  | take_back(Test)
+  | take_back_last
+  | start_over
+  | undo(abandoned: Inquiry)
 
 pub fn outcome(before: Inquiry, asked: Request) -> Inquiry {
   claim match asked {

@@ -20,11 +20,10 @@ pub fn carry_out(asked: Request) {
   before = @current
   changed = outcome(before, asked)
   if move_to.running or changed == before { return }
+  move_to(changed)
 
   // An offer to undo ends once a new inquiry has begun.
-  offer_undo.stop()
-  move_to(changed)
-  if asked is :start_over { offer_undo(before) }
+  if asked is :start_over { offer_undo(before) } else { offer_undo.stop() }
 }
 
 action move_to(changed: Inquiry) {
