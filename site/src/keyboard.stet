@@ -33,8 +33,8 @@ fn commands(open_test: Test?) -> List<Command<Request>> {
   ]
   test = open_test else return offered
   for index, sign in test.signs {
+    // allow(slow-guard): A test has four signs at most.
     offered.push(Command {
-      // allow(slow-guard): A test has four signs at most.
       id: :give(Answer { test, seen: sign }),
       label: sign.label,
       keys: "{index + 1}",
