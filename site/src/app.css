@@ -10,6 +10,8 @@
 header { display: flex; align-items: center; gap: 0.75rem; height: 3.75rem; padding-inline: 0.4rem 0 }
 h1 { flex: 1; font-size: 1.3rem; font-weight: 400; letter-spacing: 0.02em }
 
+.notices { padding: 0 0.4rem var(--gutter); color: var(--amber) }
+
 main {
   display: grid;
   grid-template: "suspects figure desk" / 16rem minmax(0, 4fr) minmax(0, 5fr);

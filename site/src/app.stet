@@ -1,3 +1,4 @@
+import notices { Notices }
 import widgets/toasts
 import ./desk { Desk }
 import ./figure { Figure }
@@ -44,6 +45,9 @@ view Page() {
       <h1>"Marionette Fault Finder"</h1>
       <Switches/>
     </header>
+    // Stet would otherwise show a notice as a solid bar, out of the dimmer's reach.
+    <Notices class="notices"/>
+    <Notices status class="notices"/>
     <main>
       <section class="panel desk" aria-label="The key" tabindex="-1">
         <Pips/>

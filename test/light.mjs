@@ -1,0 +1,67 @@
+#!/usr/bin/env node
+// Checks that the screen won't spill light onstage, from pictures of site/src/scenes.tests.
+import assert from "node:assert/strict";
+import { spawnSync } from "node:child_process";
+import { mkdirSync, readdirSync, readFileSync, rmSync } from "node:fs";
+import { decodePng } from "./support/png.mjs";
+
+// These limits aren't read from the style sheet, so that making it brighter fails here.
+const brightestAmber = [196, 138, 54]; // The most red, green and blue in any of the ambers.
+const mostLight = 0.02; // This is a share of what an all-white screen gives off.
+const rounding = 2;
+
+const dimmerSettings = [100, 30];
+const folder = "tmp/screenshots";
+
+function pictures() {
+  return readdirSync(folder).filter((name) => name.startsWith("light-"));
+}
+
+function takePictures() {
+  mkdirSync(folder, { recursive: true });
+  for (const name of pictures()) rmSync(`${folder}/${name}`);
+
+  const line = `photograph(each(Scene.all), each(${dimmerSettings.join(", ")}))`;
+  const run = spawnSync("stet", ["eval", "site/src/scenes.tests", "--for", "5m", line]);
+  const passed = `${run.stdout}`.includes(`=> ok (all ${pictures().length} cases)`);
+  assert(passed, `not every scene was photographed:\n${run.error ?? run.stdout + run.stderr}`);
+}
+
+// How much light each sRGB level gives off, and how much of white's each channel makes up.
+const linear = Array.from({ length: 256 }, (_, level) =>
+  level <= 10 ? level / 255 / 12.92 : ((level / 255 + 0.055) / 1.055) ** 2.4,
+);
+const channelShares = [0.2126, 0.7152, 0.0722];
+
+function measure(bytes) {
+  const peak = [0, 0, 0];
+  let total = 0;
+  for (let at = 0; at < bytes.length; at++) {
+    peak[at % 3] = Math.max(peak[at % 3], bytes[at]);
+    total += linear[bytes[at]] * channelShares[at % 3];
+  }
+
+  return { peak, light: total / (bytes.length / 3) };
+}
+
+function problemsWith({ peak, light }, setting) {
+  const limit = brightestAmber.map((level) => Math.round((level * setting) / 100));
+  const problems = [];
+  if (peak.some((level, channel) => level > limit[channel] + rounding)) {
+    problems.push(`something is brighter than ${limit}`);
+  }
+
+  // Without this, a blank screen would pass.
+  if (peak[0] < limit[0] * 0.75) problems.push("nothing is bright enough to read");
+  if (light > (mostLight * setting) / 100) problems.push("it gives off too much light");
+  return problems;
+}
+
+takePictures();
+for (const name of pictures()) {
+  const measured = measure(decodePng(readFileSync(`${folder}/${name}`)));
+  const problems = problemsWith(measured, Number(name.match(/(\d+)\.png$/)[1]));
+  console.log(`${name}: brightest ${measured.peak}, ${(measured.light * 100).toFixed(2)}% of white`);
+  for (const problem of problems) console.log(`  FAILED: ${problem}`);
+  if (problems.length > 0) process.exitCode = 1;
+}
