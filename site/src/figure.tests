@@ -1,6 +1,9 @@
 import test_tabs { BrowserTab, css, open_tab, wait }
+import ./point { Point }
+import ./pose { Pose }
 import ./rig { String }
 import ./steps { number_at, press_each }
+import ./threads
 
 with test_tabs
 
@@ -75,4 +78,20 @@ test "crossed strings run from the wrong ends of their bar" {
   wait(5s)
   expect path_of(tab, :left_hand) == "M-146.0 98.0L126.0 392.0"
   expect path_of(tab, :right_hand) == "M146.0 66.0L-128.0 280.0"
+}
+
+// The string whose top is nearest to a label.
+fn string_beside(tab: BrowserTab, label: Str) -> String? {
+  [x, y] = ["x", "y"].filter_map(
+    name => tab.attribute(css("figure text", text: label), name)?.to_float()
+  ) else return none
+  String.all.min_by(string => threads.peg(Pose { test: :hang }, string).distance_to(Point(x, y)))
+}
+
+test "each part of the control that an instruction names is labeled in the right place" {
+  tab = open_tab("/")
+  expect string_beside(tab, "leg bar") == :right_knee
+  expect string_beside(tab, "hand bar") == :right_hand
+  expect string_beside(tab, "nose") == :head
+  expect string_beside(tab, "tail") == :back
 }
