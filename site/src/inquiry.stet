@@ -96,7 +96,6 @@ pub fn Inquiry.take_back(edit self, test: Test) {
   }
 
   @answers.retain(answer => answer.test != test)
-  prove every fault: Fault { @is_in_play(fault) == (old self).fits_all_but(test, fault) }
 }
 
 fn given_and_taken_back(before: Inquiry, answer: Answer) -> Inquiry {

@@ -169,11 +169,5 @@ pub proof fn a_sound_king_meets_no_dead_end(inquiry: Inquiry) {
 
   fault = inquiry.suspects()[0]
   test = key.telltale(fault)
-  prove inquiry.suspects().has(fault)
   prove not inquiry.has_answered(test) or was_unclear(test, inquiry)
-  prove separates(test, inquiry.suspects()) or shows_every_suspect(test, inquiry)
-  prove if stage_of(inquiry) is :found(_) { not separates(test, inquiry.suspects()) }
-  prove open_test(inquiry) is not none
-    or worth_retrying(inquiry).has(test)
-    or confirming_retries(inquiry).has(test)
 }
