@@ -12,10 +12,11 @@ Hang the king up, do the test that the drawing acts out, and press the picture t
 
 To run it, with Node 22.15 or later:
 
-    stet run --watch    # serves the page
-    stet test           # runs the tests, some of them in Chromium
-    stet prove          # proves the claims
-    stet release        # writes the site to site/dist
+    stet run --watch       # serves the page
+    stet test              # runs the tests, some of them in Chromium
+    stet test --scripts    # also measures the screen's light
+    stet prove             # proves the claims
+    stet release           # writes the site to site/dist
 
 ## The stringing plan
 
@@ -27,31 +28,70 @@ The plan and the repairs were devised for this page, and haven't been tried on a
 
 - **If two answers rule out the same fault,** taking back one doesn't restore it, since it still doesn't fit the other.
 - **The key assumes one fault at a time.** It offers all of a test's answers, even those that fit no suspect, and says so if no single fault fits. With two faults it may name just one, so run it again after a repair.
-- **If a fault is left though nothing has looked wrong,** the page names it and offers an untried test that would confirm it. So a sound king can get the all clear.
+- **If a fault or a tie is left though nothing has looked wrong,** the page names it and says so. It offers an untried test that would confirm it, or else a retry of the unclear tests that would help. So a sound king can get the all clear.
 
 ## What's proved
 
 These hold for any answers, in any order. The files are in site/src.
 
-- A fault is in play exactly as long as it fits every answer, and "I can't tell" rules nothing out (inquiry.stet).
-- Taking back an answer keeps the others, and restores just the faults that no other answer rules out. Giving an answer and taking it back changes nothing (inquiry.stet).
-- If he has one of the 14 faults and your answers are right, that fault is never cleared (inquiry.stet).
-- The next test is unanswered and separates some of the suspects, and no other such test has a better score. The key doesn't stop while there is one (choice.stet, verdict.stet). That the score is how many suspects a test leaves on average is only tested.
-- Two faults that no test separates stay or go together, and a tie holds every suspect (verdict.stet). A slack and a snapped back string are the only such pair (key.stet).
-- Every fault shows in some test, and what it makes him do is always among that test's answers (key.stet).
-- The key's table agrees with a separate, simple model of how the strings move him (motion.stet).
+**The suspects** (inquiry.stet)
+
+- A fault is in play exactly as long as it fits every answer, and "I can't tell" rules nothing out.
+- Taking back an answer keeps the others, and restores just the faults that no other answer rules out. Giving an answer and taking it back changes nothing.
+- If he has one of the 14 faults and your answers are right, that fault is never cleared.
+
+**The next test** (choice.stet, verdict.stet)
+
+- It's unanswered and separates some of the suspects, and no other such test has a lower score. The key doesn't stop while there is one, and any clear answer to it clears a suspect.
+- A test's score takes each suspect in turn as the real fault, and adds up how many suspects the right answer would leave.
+
+**The verdict** (verdict.stet)
+
+- The all clear comes exactly when every fault is cleared and nothing has looked wrong. By then he has passed, for each fault, a test that would have shown it.
+- If he has one of the 14 faults and your answers are right, any verdict is that fault or a tie that holds it.
+- Two faults that no test separates stay or go together, and a tie holds every suspect. Its retries are just the unclear tests that would narrow it. If there are none, no test separates it.
+- A verdict that names faults is unconfirmed exactly when nothing has looked wrong. A test offered to confirm it would show every suspect, and one is offered whenever such a test is untried or was unclear.
+- While nothing has looked wrong, there's always a test to do or to retry, until the all clear.
+
+**Presses, keys and Undo** (request.stet, app.stet, keyboard.stet)
+
+- Whatever is pressed, the page asks to save only what a request makes of the current answers. A request adds an answer to the test that's open, takes one back, clears them all, or undoes that. None loses an answer that it wasn't asked to remove.
+- Undo needs its button to be pressed, brings back just what starting over cleared, and never replaces newer answers.
+- The lamps, their cards, the drawing and the switches make no requests.
+- In the list of keys, 1 to 4 stand only for the open test's answers in order, 0 for "I can't tell", Backspace for taking back the last answer, and S for starting over.
+- No answer button or key makes an answer that its test doesn't offer.
+
+**The key** (key.stet, motion.stet)
+
+- Every fault shows in some test, including the one that's given to check its repair. What it makes him do is always among a test's answers.
+- A slack and a snapped back string are the only pair that no test separates.
+- The key's table agrees with a separate, simple model of how the strings move him.
+
+### Where the proofs stop
+
+- They know tests, signs and verdicts by name. They say nothing about the words or pictures that the page shows for them.
+- They don't say which request each button makes, or that a press or a key is heard at all.
+- They end where the answers are handed over to be saved. The only other code that may write to storage is the two switches', and no proof says what that writes.
+- Those about the page assume that it runs as Stet's experimental model of pages says.
+- They can't say that a real puppet moves as the model does.
+
+## What's checked as it runs
+
+Saved answers are checked as they're loaded. If they can't be read, answer a test twice, or have a sign that their test doesn't offer, they're all dropped and the key starts afresh.
 
 ## What's only tested
 
 - With clear answers, it takes three tests or fewer to reach any fault, or the tied pair.
-- The choice of a test to retry, to confirm a fault or to check a repair.
-- All that the page shows and does: the lamps, the counts, the drawings, the repair notes, the keys, double taps, Undo, saving and the layout on a phone.
+- Whichever tests are unclear at first, each retry brings its own test, and right answers end in the right verdict. That's tried for every fault and a sound king, with every set of unclear tests.
+- The words. Each test's instruction and question are compared with the strings that the model pulls. The answers, repair notes, routes and labels are read back too.
+- All that the page shows and does: the lamps, the counts, the drawings, the verdict and its warning, which button does what, double taps, saving and the layout on a phone. Generated runs of presses, keys and reloads are compared with a plain list of answers (session.tests).
+- The light (test/light.mjs). It photographs 15 screens in Chromium, with the dimmer at each end, including a fault's card, a toast, a notice and a phone. No pixel may be brighter than the panel's ambers as the dimmer scales them, and no screen may give off over 2% of a white one's light. A new kind of screen needs a row in site/src/scenes.tests.
 
-The colors, and how dim they are, have only been checked by eye, in Chromium.
+Nothing checks other browsers, the browser's own bars, or how much light a real screen throws in the wings.
 
 ## Stet's parts
 
-It uses the starter's look, icons, and the dialog, toasts and shortcuts widgets. It leaves out these:
+It uses the starter's look, icons, notices, and the dialog, toasts and shortcuts widgets. It leaves out these:
 
 - extra/data_table, since the lamps and the answers are short lists of buttons, with no columns to sort or search.
 - extra/zoomable, since the drawing has to be taken in whole, by someone with one hand free.
