@@ -1,15 +1,10 @@
 // The drawing beside the question, which acts out each test and then the fault that was found.
 import ./demonstration { Demonstration }
-import ./key
-import ./pose { Pose }
+import ./portrayal
 import ./session
 
 pub view Figure() {
-  live pose = match session.stage {
-    :asking(test) => Pose { test }
-    :found(fault) => Pose { test: key.telltale(fault), fault }
-    :tied(_) | :all_clear | :no_fit => Pose { test: :hang }
-  }
+  live pose = portrayal.pose_for(session.current)
 
   <figure>
     <div class="frame">

@@ -1,6 +1,7 @@
 // Plays generated presses on the page and on a plain list, and compares the two after each one.
 import test_tabs { BrowserTab, css, open_tab, wait }
 import ./key { Test }
+import ./motion
 import ./rig { Fault, String }
 import ./steps { prompt, tally }
 
@@ -116,6 +117,13 @@ fn Model.expect_lights(self, tab: BrowserTab) {
   )
 }
 
+// Whenever there's a test to answer, the drawing's arrows are on the strings that it pulls.
+fn expect_demonstration(tab: BrowserTab) {
+  test = asked_test(tab) else return
+  pulled = String.all.filter(string => motion.pull(test, string) != :resting)
+  expect are_just(tab, "figure .arrow", pulled.map(string => "[data-arrow={string.name}]"))
+}
+
 // Whether the elements that match `selector` are just the `wanted` ones. It's quicker than asking
 // about each in turn.
 fn are_just(tab: BrowserTab, selector: Str, wanted: [Text]) -> Bool {
@@ -150,5 +158,6 @@ test "after any presses and keys, the page agrees with a plain list of answers" 
     model.expect_history(tab)
     model.expect_lights(tab)
     model.expect_verdict(tab)
+    expect_demonstration(tab)
   }
 }
