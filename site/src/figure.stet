@@ -11,11 +11,14 @@ pub view Figure() {
       <Demonstration test={@pose.test} fault={@pose.fault} suspects={session.suspects}/>
     </div>
     <figcaption>
-      match session.stage {
-        :asking(_) => "A sound king does this. Lit strings are still suspect."
-        :found(_) => "The ring marks what to mend."
-        :tied(_) => "The fault is in what's still lit."
-        :all_clear | :no_fit => "No string is left to suspect."
+      if session.open_test is not none {
+        "A sound king does this. Lit strings are still suspect."
+      } else if @pose.fault is not none {
+        "The ring marks what to mend."
+      } else if session.suspects.is_empty() {
+        "No string is left to suspect."
+      } else {
+        "The fault is in what's still lit."
       }
     </figcaption>
   </figure>

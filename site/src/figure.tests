@@ -75,6 +75,7 @@ test "a snapped string is drawn in two pieces, and a slack one in a curve" {
 test "crossed strings run from the wrong ends of their bar" {
   tab = open_tab("/")
   press_each(tab, ["Nothing, he hangs true", "He nods", "His left, all the way"])
+  press_each(tab, ["His right, all the way"])
   wait(5s)
   expect path_of(tab, :left_hand) == "M-146.0 98.0L126.0 392.0"
   expect path_of(tab, :right_hand) == "M146.0 66.0L-128.0 280.0"
@@ -101,4 +102,12 @@ test "the drawing rocks the same end of the bar that a confirming test asks for"
   press_each(tab, ["Nothing, he hangs true", "He nods", "His left, all the way", "I can't tell"])
   expect tab.is_visible("Rock the hand bar, right end up. Which hand lifts?")
   expect tab.attribute(css("figure .arrow"), "data-arrow") == "right_hand"
+}
+
+test "the drawing acts out the test that would confirm a tie" {
+  tab = open_tab("/")
+  press_each(tab, ["Nothing, he hangs true", "I can't tell"])
+  press_each(tab, ["His left, all the way", "His left, all the way", "Retry nod"])
+  expect tab.attribute(css("figure .arrow"), "data-arrow") == "head"
+  expect tab.texts(css("figcaption")) == ["A sound king does this. Lit strings are still suspect."]
 }

@@ -8,9 +8,7 @@ pub fn pose_for(inquiry: Inquiry) -> Pose {
   // The harm to avoid is copying one move, and having what it shows taken for another's answer.
   claim if open_test(inquiry) is some(test) { result.test == test and result.fault is none }
 
-  match stage_of(inquiry) {
-    :asking(test) => Pose { test }
-    :found(fault) => Pose { test: key.telltale(fault), fault }
-    :tied(_) | :all_clear | :no_fit => Pose { test: :hang }
-  }
+  if open_test(inquiry) is some(test) { return Pose { test } }
+  if stage_of(inquiry) is :found(fault) { return Pose { test: key.telltale(fault), fault } }
+  Pose { test: :hang }
 }
