@@ -123,6 +123,15 @@ test "a tie that has never shown itself has the warning too" {
   expect steps.prompt(tab)[1] == "His strings seem sound"
 }
 
+test "on a phone, the warning on the back string's tie is in sight" {
+  tab = open_tab("/")
+  tab.resize(390, 700)
+  press_each(tab, ["Nothing, he hangs true", "I can't tell"])
+  press_each(tab, ["His left, all the way", "His left, all the way"])
+  box = tab.bounding_box(css("h3", text: warning))
+  expect 0.0 <= box.y and box.y + box.height <= 700.0
+}
+
 test "answers that disagree name no fault" {
   tab = open_tab("/")
   press_each(tab, ["One foot drags", "His right, all the way"])
