@@ -1,4 +1,6 @@
+import json
 import test_tabs { css, open_tab }
+import ./inquiry { Answer, Inquiry }
 import ./steps { lit_lamps, press_each }
 
 with test_tabs
@@ -130,6 +132,44 @@ test "on a phone, the warning on the back string's tie is in sight" {
   press_each(tab, ["His left, all the way", "His left, all the way"])
   box = tab.bounding_box(css("h3", text: warning))
   expect 0.0 <= box.y and box.y + box.height <= 700.0
+}
+
+// One way to reach each verdict on a sound king that names a fault, whichever tests are unclear.
+fn false_alarms() -> List<Inquiry> {
+  var found = Map<(List<Fault>, key.Test?), Inquiry>()
+
+  // Each bit says whether one test is unclear.
+  for unclear in 0..(1 << key.Test.all.size) {
+    var inquiry = Inquiry()
+    while verdict.open_test(inquiry) is some(test) {
+      is_clear = (unclear >> Int(test)) % 2 == 0
+      inquiry.give(Answer { test, seen: if is_clear { key.sound_sign(test) } else { none } })
+      if verdict.stage_of(inquiry) is :found(_) | :tied(_) {
+        found[(inquiry.suspects(), verdict.open_test(inquiry))] = inquiry
+      }
+    }
+  }
+
+  found.values()
+}
+
+test "nobody is told how to mend a sound king before they've seen or heard the warning" {
+  set_time_limit(120s)
+  tab = open_tab("/")
+  tab.resize(320, 480)
+  tab.set_reduced_motion(true)
+  for inquiry in false_alarms() {
+    tab.store(:session, "inquiry", json.encode(inquiry))
+    tab.reload()
+    box = tab.bounding_box(css("h3", text: warning))
+    expect 0.0 <= box.y and box.y + box.height <= 480.0
+    expect box.y < tab.bounding_box(css(".desk > .repair, .tie")).y
+    expect tab.has_text(css("figcaption"), "Lit strings are still suspect.")
+
+    announced = tab.texts(css(".desk [aria-live]")).join(" ")
+    expect announced.contains(warning)
+    if verdict.open_test(inquiry) is some(test) { expect announced.contains(key.instruction(test)) }
+  }
 }
 
 test "answers that disagree name no fault" {
