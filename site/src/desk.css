@@ -1,4 +1,5 @@
-.prompt { display: grid; gap: 0.45rem; scroll-margin-top: 8rem }
+.announcement { display: grid; gap: var(--inset); scroll-margin-top: 8rem }
+.prompt { display: grid; gap: 0.45rem }
 .prompt h2 { font: 400 clamp(1.45rem, 2.5vw, 2.1rem)/1.15 var(--font-heading) }
 .detail { color: var(--amber-soft) }
 .detail.asks { color: var(--amber); font: italic 1.3rem/1.2 var(--font-heading) }

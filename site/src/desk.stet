@@ -45,33 +45,50 @@ live prompt = match session.stage {
 }
 
 live retries = verdict.worth_retrying(session.current)
-live is_unconfirmed = verdict.is_unconfirmed(session.current)
+
+// What to do before mending a fault that has never shown itself.
+live precaution: Text? = if not verdict.is_unconfirmed(session.current) {
+  none
+} else if session.open_test is some(test) {
+  "{key.instruction(test)} {key.question(test)}"
+} else {
+  "Retry a test where you couldn't tell."
+}
 
 pub view Desk() {
   // On a phone, the button that was pressed may be far below the new question.
-  task show_prompt {
-    restart on @prompt
+  task show_announcement {
+    restart on @prompt, @precaution
 
-    Window.scroll_into_view("prompt")
+    Window.scroll_into_view("announcement")
   }
 
-  <div id="prompt" class="prompt" aria-live="polite" aria-atomic="true">
-    <p class="legend">{@prompt.legend}</p>
-    <h2>{@prompt.heading}</h2>
-    <p class="detail" class.asks={session.stage is :asking(_)}>{@prompt.detail}</p>
+  <div id="announcement" class="announcement" aria-live="polite" aria-atomic="true">
+    <div class="prompt">
+      <p class="legend">{@prompt.legend}</p>
+      <h2>{@prompt.heading}</h2>
+      <p class="detail" class.asks={session.stage is :asking(_)}>{@prompt.detail}</p>
+    </div>
+    if @precaution is some(precaution) {
+      <div class="confirmation">
+        <h3 class="legend">"Nothing has looked wrong yet. To be sure:"</h3>
+        <p>{precaution}</p>
+      </div>
+    }
   </div>
+  if session.open_test is some(test) {
+    <Question test={test}/>
+  } else {
+    <Retries tests={verdict.confirming_retries(session.current)}/>
+  }
   match session.stage {
-    :asking(test) => <Question test={test}/>
     :found(fault) => {
+      if @precaution is not none { <h3 class="legend">"If that shows the fault:"</h3> }
       <RepairNote fault={fault}/>
-      if @is_unconfirmed { <Confirmation/> }
       if session.open_test is none { <RepairCheck fault={fault}/> }
     }
-    :tied(faults) => {
-      <Tie faults={faults}/>
-      if @is_unconfirmed { <Confirmation/> }
-    }
-    :all_clear | :no_fit => {}
+    :tied(faults) => <Tie faults={faults}/>
+    :asking(_) | :all_clear | :no_fit => {}
   }
 }
 
@@ -103,17 +120,4 @@ view Retries(tests: [key.Test]) {
       }
     </div>
   }
-}
-
-view Confirmation() {
-  <div class="confirmation">
-    <h3 class="legend">"Nothing has looked wrong yet. To be sure:"</h3>
-    if session.open_test is some(test) {
-      <p>"{key.instruction(test)} {key.question(test)}"</p>
-      <Question test={test}/>
-    } else {
-      <p>"Retry a test where you couldn't tell."</p>
-      <Retries tests={verdict.confirming_retries(session.current)}/>
-    }
-  </div>
 }

@@ -77,10 +77,12 @@ test "a fault that's found by elimination can be confirmed" {
   press_each(tab, all_looks_well)
   expect steps.prompt(tab)[1] == "Hand strings crossed"
   expect tab.texts(css(".confirmation p")) == ["Rock the hand bar, left end up. Which hand lifts?"]
+  expect tab.is_visible("If that shows the fault:")
 
   press_each(tab, ["His right, all the way"])
   expect steps.prompt(tab)[1] == "Hand strings crossed"
-  expect tab.count(css(".confirmation")) == 0
+  expect tab.count(css(".confirmation")) == 0 and not tab.is_visible("If that shows the fault:")
+  expect tab.texts(css("figcaption")) == ["The ring marks what to mend."]
 }
 
 test "a king with nothing wrong gets the all clear" {

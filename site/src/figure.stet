@@ -18,7 +18,7 @@ pub view Figure() {
       } else if session.suspects.is_empty() {
         "No string is left to suspect."
       } else {
-        "The fault is in what's still lit."
+        "Lit strings are still suspect."
       }
     </figcaption>
   </figure>

@@ -15,6 +15,9 @@ pub fn pose_for(inquiry: Inquiry) -> Pose {
   }
 
   if open_test(inquiry) is some(test) { return Pose { test } }
-  if stage_of(inquiry) is :found(fault) { return Pose { test: key.telltale(fault), fault } }
+  if stage_of(inquiry) is :found(fault) and not is_unconfirmed(inquiry) {
+    return Pose { test: key.telltale(fault), fault }
+  }
+
   Pose { test: :hang }
 }
