@@ -3,6 +3,7 @@
 import assert from "node:assert/strict";
 import { spawnSync } from "node:child_process";
 import { mkdirSync, readdirSync, readFileSync, rmSync } from "node:fs";
+import { resolve } from "node:path";
 import { decodePng } from "./support/png.mjs";
 
 // These limits aren't read from the style sheet, so that making it brighter fails here.
@@ -13,17 +14,27 @@ const rounding = 2;
 const dimmerSettings = [100, 30];
 const folder = "tmp/screenshots";
 
+// A page test can't turn on a high-contrast theme, so that takes a Chromium of its own.
+const devices = {
+  ordinary: process.env,
+  "high contrast": {
+    ...process.env,
+    CHROME: resolve("test/support/high-contrast-chromium"),
+    PLAIN_CHROME: process.env.CHROME ?? process.env.CHROME_PATH ?? "",
+  },
+};
+
 function pictures() {
   return readdirSync(folder).filter((name) => name.startsWith("light-"));
 }
 
-function takePictures() {
+function takePictures(env, line) {
   mkdirSync(folder, { recursive: true });
   for (const name of pictures()) rmSync(`${folder}/${name}`);
 
-  const line = `photograph(each(Scene.all), each(${dimmerSettings.join(", ")}))`;
-  const run = spawnSync("stet", ["eval", "site/src/scenes.tests", "--for", "5m", line]);
-  const passed = `${run.stdout}`.includes(`=> ok (all ${pictures().length} cases)`);
+  const run = spawnSync("stet", ["eval", "site/src/scenes.tests", "--for", "5m", line], { env });
+  const count = pictures().length;
+  const passed = `${run.stdout}`.includes(count === 1 ? "=> ok" : `=> ok (all ${count} cases)`);
   assert(passed, `not every scene was photographed:\n${run.error ?? run.stdout + run.stderr}`);
 }
 
@@ -57,11 +68,15 @@ function problemsWith({ peak, light }, setting) {
   return problems;
 }
 
-takePictures();
-for (const name of pictures()) {
-  const measured = measure(decodePng(readFileSync(`${folder}/${name}`)));
-  const problems = problemsWith(measured, Number(name.match(/(\d+)\.png$/)[1]));
-  console.log(`${name}: brightest ${measured.peak}, ${(measured.light * 100).toFixed(2)}% of white`);
-  for (const problem of problems) console.log(`  FAILED: ${problem}`);
-  if (problems.length > 0) process.exitCode = 1;
+const everyScene = `photograph(each(Scene.all), each(${dimmerSettings.join(", ")}))`;
+for (const [device, env] of Object.entries(devices)) {
+  takePictures(env, device === "ordinary" ? everyScene : "photograph(:question, 100)");
+  for (const name of pictures()) {
+    const measured = measure(decodePng(readFileSync(`${folder}/${name}`)));
+    const problems = problemsWith(measured, Number(name.match(/(\d+)\.png$/)[1]));
+    const percent = (measured.light * 100).toFixed(2);
+    console.log(`${device}, ${name}: brightest ${measured.peak}, ${percent}% of white`);
+    for (const problem of problems) console.log(`  FAILED: ${problem}`);
+    if (problems.length > 0) process.exitCode = 1;
+  }
 }
