@@ -28,13 +28,13 @@ function pictures() {
   return readdirSync(folder).filter((name) => name.startsWith("light-"));
 }
 
-function takePictures(env, line) {
+function takePictures(env) {
   mkdirSync(folder, { recursive: true });
   for (const name of pictures()) rmSync(`${folder}/${name}`);
 
+  const line = `photograph(each(Scene.all), each(${dimmerSettings.join(", ")}))`;
   const run = spawnSync("stet", ["eval", "site/src/scenes.tests", "--for", "5m", line], { env });
-  const count = pictures().length;
-  const passed = `${run.stdout}`.includes(count === 1 ? "=> ok" : `=> ok (all ${count} cases)`);
+  const passed = `${run.stdout}`.includes(`=> ok (all ${pictures().length} cases)`);
   assert(passed, `not every scene was photographed:\n${run.error ?? run.stdout + run.stderr}`);
 }
 
@@ -68,9 +68,8 @@ function problemsWith({ peak, light }, setting) {
   return problems;
 }
 
-const everyScene = `photograph(each(Scene.all), each(${dimmerSettings.join(", ")}))`;
 for (const [device, env] of Object.entries(devices)) {
-  takePictures(env, device === "ordinary" ? everyScene : "photograph(:question, 100)");
+  takePictures(env);
   for (const name of pictures()) {
     const measured = measure(decodePng(readFileSync(`${folder}/${name}`)));
     const problems = problemsWith(measured, Number(name.match(/(\d+)\.png$/)[1]));
