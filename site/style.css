@@ -5,6 +5,7 @@
 /* Everything is amber on near-black, whatever the device prefers, so that no light spills onstage. */
 :root.dark {
   color-scheme: dark;
+  forced-color-adjust: none;
 
   --amber: #c48a32;
   --amber-soft: #a77a36;
@@ -40,6 +41,12 @@
 }
 
 ::selection { color: var(--amber); background: var(--amber-off) }
+
+/* Stet's look would give these a high-contrast theme's own colors. */
+@media (forced-colors: active) {
+  :focus-visible { outline-color: var(--ring) }
+  button[aria-pressed="true"] { background: var(--selected) }
+}
 
 h1, h2, h3, p, ul, ol, figure { margin: 0 }
 
