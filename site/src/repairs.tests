@@ -14,3 +14,7 @@ test "each repair suits its trouble" (fault: Fault) {
   expect note.contains("new thread") == (fault.trouble == :snapped)
   expect note.contains("end for end") == (fault.trouble == :crossed)
 }
+
+test "a new hand string is tied off with his hand back in its place" {
+  expect steps(:left_hand_snapped).join(" ").contains("until his hands are level")
+}
