@@ -1,3 +1,6 @@
+import ./motion
+import ./rig { String }
+
 test "no repair sends you to the wrong side or the wrong bar" (fault: Fault) {
   note = steps(fault).join(" ")
   expect note.contains("left") == fault.name.contains("left")
@@ -17,4 +20,21 @@ test "each repair suits its trouble" (fault: Fault) {
 
 test "a new hand string is tied off with his hand back in its place" {
   expect steps(:left_hand_snapped).join(" ").contains("until his hands are level")
+}
+
+// How to tell that a string is the right length, with the control level.
+table in_place(string: String) -> Str {
+  :head                     => "he looks straight ahead"
+  :back                     => "it just takes his weight"
+  :left_hand or :right_hand => "his hands are level"
+  :left_knee                => "his left foot stands flat"
+  :right_knee               => "his right foot stands flat"
+}
+
+test "whatever a fault lets drop, its repair draws back into place before tying off" {
+  fault = each(Fault.all)
+  (before_tying, _) = steps(fault).join(" ").cut_text("Tie it off")
+  for string in String.all.filter(it => motion.height(:hang, fault, it) == :dropped) {
+    expect before_tying.contains("until {in_place(string)}")
+  }
 }
