@@ -1,38 +1,57 @@
 // A short repair note for each fault, in steps that can be followed by feel.
-import ./rig { Fault }
+import ./rig { Fault, String }
 
 pub fn steps(fault: Fault) -> List<Text> {
   match fault {
-    :head_slack => shorten("the nose of the control", "he looks straight ahead")
-    :head_snapped => restring("the top of his head", "the nose of the control")
-    :back_slack => shorten("the tail of the control", "it just takes his weight")
-    :back_snapped => restring("the eye between his shoulders", "the tail of the control")
-    :left_hand_slack => shorten("the left end of the hand bar", "his hands are level")
-    :left_hand_snapped => restring("his left hand", "the left end of the hand bar")
-    :right_hand_slack => shorten("the right end of the hand bar", "his hands are level")
-    :right_hand_snapped => restring("his right hand", "the right end of the hand bar")
+    :head_slack => shorten(:head)
+    :head_snapped => restring(:head, "the top of his head")
+    :back_slack => shorten(:back)
+    :back_snapped => restring(:back, "the eye between his shoulders")
+    :left_hand_slack => shorten(:left_hand)
+    :left_hand_snapped => restring(:left_hand, "his left hand")
+    :right_hand_slack => shorten(:right_hand)
+    :right_hand_snapped => restring(:right_hand, "his right hand")
     :hands_crossed => uncross("hand bar")
-    :left_knee_slack => shorten("the left end of the leg bar", "his left foot stands flat")
-    :left_knee_snapped => restring("his left knee", "the left end of the leg bar")
-    :right_knee_slack => shorten("the right end of the leg bar", "his right foot stands flat")
-    :right_knee_snapped => restring("his right knee", "the right end of the leg bar")
+    :left_knee_slack => shorten(:left_knee)
+    :left_knee_snapped => restring(:left_knee, "his left knee")
+    :right_knee_slack => shorten(:right_knee)
+    :right_knee_snapped => restring(:right_knee, "his right knee")
     :knees_crossed => uncross("leg bar")
   }
 }
 
-fn shorten(top: Str, until: Str) -> List<Text> {
-  [
-    "Loosen the knot at {top}.",
-    "With the control level, draw the thread through until {until}.",
-    "Tie it off with two half hitches.",
-  ]
+table top_of(string: String) -> Str {
+  :head       => "the nose of the control"
+  :back       => "the tail of the control"
+  :left_hand  => "the left end of the hand bar"
+  :right_hand => "the right end of the hand bar"
+  :left_knee  => "the left end of the leg bar"
+  :right_knee => "the right end of the leg bar"
 }
 
-fn restring(bottom: Str, top: Str) -> List<Text> {
+table sign_of_right_length(string: String) -> Str {
+  :head                     => "he looks straight ahead"
+  :back                     => "it just takes his weight"
+  :left_hand or :right_hand => "his hands are level"
+  :left_knee                => "his left foot stands flat"
+  :right_knee               => "his right foot stands flat"
+}
+
+fn shorten(string: String) -> List<Text> {
+  ["Loosen the knot at {top_of(string)}."] + set_length(string)
+}
+
+fn restring(string: String, bottom: Str) -> List<Text> {
   [
     "Cut away both loose ends, so that they can't snag.",
-    "Knot new thread to {bottom}, and lead it up to {top}.",
-    "With the control level, tie it off just taut.",
+    "Knot new thread to {bottom}, and lead it up to {top_of(string)}.",
+  ] + set_length(string)
+}
+
+fn set_length(string: String) -> List<Text> {
+  [
+    "With the control level, draw the thread through until {sign_of_right_length(string)}.",
+    "Tie it off with two half hitches.",
   ]
 }
 
