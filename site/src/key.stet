@@ -106,6 +106,9 @@ claim every test: Test {
   every fault: Fault { test.signs.has(sign_of(test, fault)) }
 }
 
+// So is what he does when nothing is wrong.
+claim every test: Test { test.signs.has(sound_sign(test)) }
+
 // No answer is on offer that no fault would give.
 claim every test: Test {
   test.signs.all(sign => Fault.all.any(fault => sign_of(test, fault) == sign))
@@ -135,4 +138,13 @@ pub fn telltale(fault: Fault) -> Test {
   revealing = Test.all.filter(test => sign_of(test, fault) != sound_sign(test))
   revealing.min_by(test => Fault.all.count(other => sign_of(test, other) == sign_of(test, fault)))
     else panic("every fault shows in some test")
+}
+
+// That test checks a repair, so it also has to show a new string that's slack or on the wrong peg.
+claim every mended: Fault {
+  every botched: Fault {
+    if mended.strings.all(string => botched.strings.has(string)) {
+      sign_of(telltale(mended), botched) != sound_sign(telltale(mended))
+    }
+  }
 }

@@ -171,3 +171,46 @@ pub proof fn a_sound_king_meets_no_dead_end(inquiry: Inquiry) {
   test = key.telltale(fault)
   prove not inquiry.has_answered(test) or was_unclear(test, inquiry)
 }
+
+fn taken_back(before: Inquiry, test: Test) -> Inquiry {
+  var inquiry = before
+  inquiry.take_back(test)
+  inquiry
+}
+
+// A retry only takes back an unclear answer. That's enough to have the same test asked again.
+pub proof fn a_retry_brings_its_own_test(inquiry: Inquiry, test: Test) {
+  require (stage_of(inquiry) is :tied(_) and worth_retrying(inquiry).has(test))
+    or (open_test(inquiry) is none and confirming_retries(inquiry).has(test))
+
+  claim open_test(taken_back(inquiry, test)) == test
+
+  after = taken_back(inquiry, test)
+  prove was_unclear(test, inquiry)
+  prove every answer in inquiry.answers { answer.test != test or answer.seen is none }
+  prove every fault: Fault { after.is_in_play(fault) == inquiry.is_in_play(fault) }
+  same_suspects(Fault.all, inquiry, after)
+  prove after.suspects() == inquiry.suspects()
+  prove every other: Test {
+    after.has_answered(other) == (other != test and inquiry.has_answered(other))
+  }
+
+  if worth_retrying(inquiry).has(test) {
+    prove next_test(after) == test
+    prove stage_of(after) is :asking(_)
+  } else {
+    prove looks_sound(after)
+    prove next_test(after) is none
+    prove is_unconfirmed(after)
+    prove confirming_test(inquiry) is none
+    prove shows_every_suspect(test, after)
+    prove confirming_test(after) == test
+  }
+}
+
+proof fn same_suspects(faults: [Fault], a: Inquiry, b: Inquiry) {
+  require every fault: Fault { a.is_in_play(fault) == b.is_in_play(fault) }
+  claim faults.filter(fault => a.is_in_play(fault)) == faults.filter(fault => b.is_in_play(fault))
+
+  if faults.size > 0 { same_suspects(faults[..faults.size - 1], a, b) }
+}
