@@ -30,3 +30,13 @@ test "a cleared fault's card names just the answers that cleared it" {
   tab.click("Left knee string slack: cleared")
   expect tab.texts(css(".standing")) == ["Cleared by left step"]
 }
+
+test "a double click that closes a card doesn't press the answer beneath it" {
+  tab = open_tab("/")
+  tab.resize(1280, 900)
+  beneath = tab.bounding_box("His head droops")
+  press_each(tab, ["Head string slack: in play"])
+  expect tab.bounding_box("Close").overlaps(beneath)
+  tab.double_click("Close")
+  expect tab.count(css("dialog")) == 0 and steps.tally(tab) == "14 of 14 in play"
+}

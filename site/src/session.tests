@@ -15,6 +15,7 @@ type Move =
   | looks_sound
   | cannot_tell(is_by_key: Bool)
   | take_back(Choice)
+  | retry(Choice)
   | backspace
   | start_over(is_by_key: Bool)
   | undo
@@ -53,6 +54,25 @@ fn Model.give(edit self, tab: BrowserTab, test: Test, place: Int?, is_by_key: Bo
   @undoable = []
 }
 
+// Retries are offered once no test is left, so this first passes over any that are. With more than
+// two suspects, that would take too long.
+fn Model.retry(edit self, tab: BrowserTab, choice: Choice) {
+  if fitting(@said).size > 2 { return }
+  while asked_test(tab) is some(test) {
+    @give(tab, test, none, true)
+    wait(settle_time)
+  }
+
+  labels = tab.texts(css(".retries button"))
+  if labels.is_empty() { return }
+  label = labels[choice % labels.size]
+  gone = @said.first_where(it => label == "Retry {it.test.title.lower_ascii()}")
+    else panic("{label} names no answer")
+  tab.click(label)
+  @said.retain(it => it != gone)
+  expect gone.label is none and asked_test(tab) == gone.test
+}
+
 fn Model.play(edit self, tab: BrowserTab, move: Move) {
   match move {
     :answer(choice, is_by_key) => if asked_test(tab) is some(test) {
@@ -68,6 +88,7 @@ fn Model.play(edit self, tab: BrowserTab, move: Move) {
       gone = @said.remove(choice % @said.size)
       tab.click("Take back {gone.test.title.lower_ascii()}")
     }
+    :retry(choice) => @retry(tab, choice)
     :backspace => {
       tab.press("backspace")
       _ = @said.pop()
