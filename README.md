@@ -8,7 +8,7 @@ Hang the king up, do the test that the drawing acts out, and press the picture t
 - Press a **lamp** to see its fault, or to find out which answer cleared it.
 - Left and right are always the king's own. **From behind** turns the drawings round, and the slider dims the panel. Both are remembered.
 - The keys are 1 to 4 to answer, 0 if you can't tell, Backspace to take back, and S to start over.
-- Answers outlast a reload, but a new tab starts afresh. A second press within 350 ms is ignored, as a double tap.
+- Answers outlast a reload, but a new tab starts afresh. A second change to them within 350 ms is ignored, as a double tap.
 
 To run it, with Node 22.15 or later:
 
@@ -17,6 +17,14 @@ To run it, with Node 22.15 or later:
     stet test --scripts    # also measures the screen's light
     stet prove             # proves the claims
     stet release           # writes the site to site/dist
+
+## Questions for the owner
+
+- **Should the key allow for two faults at once?** It assumes one. With two it usually names one of them, and the page doesn't say to run it again. If a pair is crossed and its right string has snapped, it blames the left string, which is whole. Catching that would take a further test after the verdict.
+- **Should each instruction say whose left it means?** "Left end up" means the king's left. The drawing shows that, but the sentence that says so goes after the first answer. Someone who faces a sound king and rocks their own left is told that his knees are crossed.
+- **Should a high-contrast theme win over the dark?** The panel stays amber on black, as the brief asks. That's harder to read for someone who needs such a theme, but a light one would make the whole screen white.
+- **Should a tie have a check of its repair?** Only a single fault has "Before he goes back on", so a mended back string never gets one. The nod would do.
+- **Should the last suspect string brighten?** It goes back to full glow, so that it stands out, where the brief speaks only of dimming.
 
 ## The stringing plan
 
@@ -27,8 +35,8 @@ The plan and the repairs were devised for this page, and haven't been tried on a
 ## Where the brief left a choice
 
 - **If two answers rule out the same fault,** taking back one doesn't restore it, since it still doesn't fit the other.
-- **The key assumes one fault at a time.** It offers all of a test's answers, even those that fit no suspect, and says so if no single fault fits. With two faults it may name just one, so run it again after a repair.
-- **If a fault or a tie is left though nothing has looked wrong,** the page names it and says so. It offers an untried test that would confirm it, or else a retry of the unclear tests that would help. So a sound king can get the all clear.
+- **The key assumes one fault at a time.** It offers all of a test's answers, even those that fit no suspect, and says so if no single fault fits. If he may have two, run it again after a repair.
+- **If a fault or a tie is left though nothing has looked wrong,** the page names it and says so, ahead of any repair. It offers an untried test that would confirm it, or else a retry of the unclear tests that would help. So a sound king can get the all clear.
 
 ## What's proved
 
@@ -52,6 +60,12 @@ These hold for any answers, in any order. The files are in site/src.
 - Two faults that no test separates stay or go together, and a tie holds every suspect. Its retries are just the unclear tests that would narrow it. If there are none, no test separates it.
 - A verdict that names faults is unconfirmed exactly when nothing has looked wrong. A test offered to confirm it would show every suspect, and one is offered whenever such a test is untried or was unclear.
 - While nothing has looked wrong, there's always a test to do or to retry, until the all clear.
+- Taking back a test that's offered for a retry opens that same test.
+
+**The drawing's pose** (portrayal.stet)
+
+- Whenever a test is open, including a confirming one, the pose chosen is a sound king doing that test.
+- The pose has a fault exactly when that's the only one left and something has looked wrong.
 
 **Presses, keys and Undo** (request.stet, app.stet, keyboard.stet)
 
@@ -63,7 +77,8 @@ These hold for any answers, in any order. The files are in site/src.
 
 **The key** (key.stet, motion.stet)
 
-- Every fault shows in some test, including the one that's given to check its repair. What it makes him do is always among a test's answers.
+- Every fault shows in some test, including the one that's given to check its repair. That check also shows any other fault of a slack or snapped string that's been mended.
+- What he does, with any one fault or none, is always among a test's answers.
 - A slack and a snapped back string are the only pair that no test separates.
 - The key's table agrees with a separate, simple model of how the strings move him.
 
@@ -82,10 +97,11 @@ Saved answers are checked as they're loaded. If they can't be read, answer a tes
 ## What's only tested
 
 - With clear answers, it takes three tests or fewer to reach any fault, or the tied pair.
-- Whichever tests are unclear at first, each retry brings its own test, and right answers end in the right verdict. That's tried for every fault and a sound king, with every set of unclear tests.
-- The words. Each test's instruction and question are compared with the strings that the model pulls. The answers, repair notes, routes and labels are read back too.
+- Whichever tests are unclear at first, retrying them with right answers ends in the right verdict. That's tried for every fault and a sound king, with every set of unclear tests.
+- The words. Each test's instruction and question are compared with the strings that the model pulls. The answers, repair notes, routes and labels are read back too. A repair has to lift whatever its fault lets drop, before the thread is tied off.
+- The warning that nothing has looked wrong is on a small phone's first screen, above any repair, and in the part that's announced to screen readers. That's tried on each false alarm that a sound king gets when tests are unclear and none is taken back.
 - All that the page shows and does: the lamps, the counts, the drawings, the verdict and its warning, which button does what, double taps, saving and the layout on a phone. Generated runs of presses, keys and reloads are compared with a plain list of answers (session.tests).
-- The light (test/light.mjs). It photographs 15 screens in Chromium, with the dimmer at each end, including a fault's card, a toast, a notice and a phone. No pixel may be brighter than the panel's ambers as the dimmer scales them, and no screen may give off over 2% of a white one's light. A new kind of screen needs a row in site/src/scenes.tests.
+- The light (test/light.mjs). It photographs 15 screens in Chromium, including a fault's card, a toast, a notice and a phone. Each is taken with the dimmer at both ends, with and without a high-contrast theme. No pixel may be brighter than the panel's ambers as the dimmer scales them, and no screen may give off over 2% of a white one's light. A new kind of screen needs a row in site/src/scenes.tests.
 
 Nothing checks other browsers, the browser's own bars, or how much light a real screen throws in the wings.
 

@@ -9,7 +9,8 @@ import ./threads { line, peg }
 
 type Glow = full | half | out
 
-// A string dims once some of its faults are cleared, and goes out when they all are.
+// A string dims once some of its faults are cleared, and goes out when they all are. It's at full
+// glow again once every suspect is on it.
 fn glow(string: String, suspects: [Fault]) -> Glow {
   left = suspects.count(fault => fault.strings.has(string))
   possible = Fault.all.count(fault => fault.strings.has(string))
