@@ -3,7 +3,7 @@
 import assert from "node:assert/strict";
 import { spawnSync } from "node:child_process";
 import { mkdirSync, readdirSync, readFileSync, rmSync } from "node:fs";
-import { resolve } from "node:path";
+import { highContrastEnvironment } from "./support/high_contrast.mjs";
 import { decodePng } from "./support/png.mjs";
 
 // These limits aren't read from the style sheet, so that making it brighter fails here.
@@ -13,16 +13,7 @@ const rounding = 2;
 
 const dimmerSettings = [100, 30];
 const folder = "tmp/screenshots";
-
-// A page test can't turn on a high-contrast theme, so that takes a Chromium of its own.
-const devices = {
-  ordinary: process.env,
-  "high contrast": {
-    ...process.env,
-    CHROME: resolve("test/support/high-contrast-chromium"),
-    PLAIN_CHROME: process.env.CHROME ?? process.env.CHROME_PATH ?? "",
-  },
-};
+const devices = { ordinary: process.env, "high contrast": highContrastEnvironment() };
 
 function pictures() {
   return readdirSync(folder).filter((name) => name.startsWith("light-"));

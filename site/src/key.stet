@@ -140,7 +140,7 @@ pub fn telltale(fault: Fault) -> Test {
     else panic("every fault shows in some test")
 }
 
-// That test checks a repair, so it also has to show a new string that's slack or on the wrong peg.
+// That test checks a repair, so it also has to show a new string that's slack or crossed.
 claim every mended: Fault {
   every botched: Fault {
     if mended.strings.all(string => botched.strings.has(string)) {
