@@ -101,7 +101,7 @@ Saved answers are checked as they're loaded. If they can't be read, answer a tes
 - The words. Each test's instruction and question are compared with the strings that the model pulls. The answers, repair notes, routes and labels are read back too. A repair has to lift whatever its fault lets drop, before the thread is tied off.
 - The warning that nothing has looked wrong is on a small phone's first screen, above any repair, and in the part that's announced to screen readers. That's tried on each false alarm that a sound king gets when tests are unclear and none is taken back.
 - All that the page shows and does: the lamps, the counts, the drawings, the verdict and its warning, which button does what, double taps, saving and the layout on a phone. Generated runs of presses, keys and reloads are compared with a plain list of answers (session.tests).
-- The light (test/light.mjs). It photographs 15 screens in Chromium, including a fault's card, a toast, a notice and a phone. Each is taken with the dimmer at both ends, with and without a high-contrast theme. No pixel may be brighter than the panel's ambers as the dimmer scales them, and no screen may give off over 2% of a white one's light. A new kind of screen needs a row in site/src/scenes.tests.
+- The light (test/light.mjs). It photographs 15 screens in Chromium, including a fault's card, a toast, a notice and a phone. Each is taken with the dimmer at both ends, and again at its lowest under a high-contrast theme. No pixel may be brighter than the panel's ambers as the dimmer scales them, and no screen may give off over 2% of a white one's light. A new kind of screen needs a row in site/src/scenes.tests.
 
 Nothing checks other browsers, the browser's own bars, or how much light a real screen throws in the wings.
 

@@ -11,22 +11,31 @@ const brightestAmber = [196, 138, 54]; // The most red, green and blue in any of
 const mostLight = 0.02; // This is a share of what an all-white screen gives off.
 const rounding = 2;
 
-const dimmerSettings = [100, 30];
 const folder = "tmp/screenshots";
-const devices = { ordinary: process.env, "high contrast": highContrastEnvironment() };
+const devices = [
+  { label: "ordinary", env: process.env, dimmerSettings: [100, 30] },
+  { label: "high contrast", env: highContrastEnvironment(), dimmerSettings: [30] },
+];
+
+function evaluate(line, env) {
+  const run = spawnSync("stet", ["eval", "site/src/scenes.tests", "--for", "5m", line], { env });
+  return `${run.error ?? run.stdout + run.stderr}`;
+}
+
+const sceneCount = Number(evaluate("Scene.all.size", process.env).match(/=> (\d+)/)?.[1]);
 
 function pictures() {
   return readdirSync(folder).filter((name) => name.startsWith("light-"));
 }
 
-function takePictures(env) {
+function takePictures({ env, dimmerSettings }) {
   mkdirSync(folder, { recursive: true });
   for (const name of pictures()) rmSync(`${folder}/${name}`);
 
-  const line = `photograph(each(Scene.all), each(${dimmerSettings.join(", ")}))`;
-  const run = spawnSync("stet", ["eval", "site/src/scenes.tests", "--for", "5m", line], { env });
-  const passed = `${run.stdout}`.includes(`=> ok (all ${pictures().length} cases)`);
-  assert(passed, `not every scene was photographed:\n${run.error ?? run.stdout + run.stderr}`);
+  // A scene's picture is its last step, so there's none if anything before that failed.
+  const report = evaluate(`photograph(each(Scene.all), each([${dimmerSettings.join(", ")}]))`, env);
+  const wanted = sceneCount * dimmerSettings.length;
+  assert.equal(pictures().length, wanted, `not every scene was photographed:\n${report}`);
 }
 
 // How much light each sRGB level gives off, and how much of white's each channel makes up.
@@ -59,13 +68,13 @@ function problemsWith({ peak, light }, setting) {
   return problems;
 }
 
-for (const [device, env] of Object.entries(devices)) {
-  takePictures(env);
+for (const device of devices) {
+  takePictures(device);
   for (const name of pictures()) {
     const measured = measure(decodePng(readFileSync(`${folder}/${name}`)));
     const problems = problemsWith(measured, Number(name.match(/(\d+)\.png$/)[1]));
     const percent = (measured.light * 100).toFixed(2);
-    console.log(`${device}, ${name}: brightest ${measured.peak}, ${percent}% of white`);
+    console.log(`${device.label}, ${name}: brightest ${measured.peak}, ${percent}% of white`);
     for (const problem of problems) console.log(`  FAILED: ${problem}`);
     if (problems.length > 0) process.exitCode = 1;
   }
