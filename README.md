@@ -18,13 +18,16 @@ To run it, with Node 22.15 or later:
     stet prove             # proves the claims
     stet release           # writes the site to site/dist
 
-## Questions for the owner
+## What the owner has decided
 
-- **Should the key allow for two faults at once?** It assumes one. With two it usually names one of them, and the page doesn't say to run it again. If a pair is crossed and its right string has snapped, it blames the left string, which is whole. Catching that would take a further test after the verdict.
-- **Should each instruction say whose left it means?** "Left end up" means the king's left. The drawing shows that, but the sentence that says so goes after the first answer. Someone who faces a sound king and rocks their own left is told that his knees are crossed.
-- **Should a high-contrast theme win over the dark?** The panel stays amber on black, as the brief asks. That's harder to read for someone who needs such a theme, but a light one would make the whole screen white.
-- **Should a tie have a check of its repair?** Only a single fault has "Before he goes back on", so a mended back string never gets one. The nod would do.
-- **Should the last suspect string brighten?** It goes back to full glow, so that it stands out, where the brief speaks only of dimming.
+- **The dark wins over a high-contrast theme.** The panel stays amber on black.
+- **The last suspect string may brighten.** It goes back to full glow, so that it stands out.
+- **The limits on light are right** as test/light.mjs has them.
+- **A reload may end Undo,** and after a failed save it may bring back the last answers that were saved.
+- **The key finds one fault at a time.** With two, it may name only one, or none, or a string that's whole: a crossed pair whose right string has snapped is taken for a snapped left one. So every verdict that names a fault or a tie says once to start over after the repair.
+- **Nothing is cut until it has been felt to be broken.** A snapped string's note begins by feeling up from the king, and says to cut nothing if it's whole. For a hand or a knee, it adds that a whole string at the wrong end of its bar means a crossed pair.
+- **An end of a bar is always named by his side,** as in "the end on his left", in every instruction, repair and card. From behind doesn't change those words.
+- **A tie between the slack and the snapped fault of one string has one check** of its repair, which shows either fault. Other ties have none. Like a single fault's check, it waits while a confirming test is open.
 
 ## The stringing plan
 
@@ -35,7 +38,7 @@ The plan and the repairs were devised for this page, and haven't been tried on a
 ## Where the brief left a choice
 
 - **If two answers rule out the same fault,** taking back one doesn't restore it, since it still doesn't fit the other.
-- **The key assumes one fault at a time.** It offers all of a test's answers, even those that fit no suspect, and says so if no single fault fits. If he may have two, run it again after a repair.
+- **The key offers all of a test's answers,** even those that fit no suspect, and says so if no single fault fits.
 - **If a fault or a tie is left though nothing has looked wrong,** the page names it and says so, ahead of any repair. It offers an untried test that would confirm it, or else a retry of the unclear tests that would help. So a sound king can get the all clear.
 
 ## What's proved
