@@ -85,6 +85,17 @@ test "a fault that's found by elimination can be confirmed" {
   expect tab.texts(css("figcaption")) == ["The ring marks what to mend."]
 }
 
+test "a test and a confirming test both say whose left, whichever side he's seen from" {
+  tab = open_tab("/")
+  if each(false, true) { tab.click("From behind") }
+  press_each(tab, ["Nothing, he hangs true", "He nods"])
+  expect steps.prompt(tab)[1] == "Rock the leg bar, raising the end on his left."
+
+  press_each(tab, ["His left, all the way"])
+  expect tab.texts(css(".confirmation p"))
+    == ["Rock the hand bar, raising the end on his left. Which hand lifts?"]
+}
+
 test "a king with nothing wrong gets the all clear" {
   tab = open_tab("/")
   press_each(tab, all_looks_well)
