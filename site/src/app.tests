@@ -21,7 +21,7 @@ test "an answer puts out the lamps that don't fit it, and brings the next test" 
     == [:left_knee_slack, :left_knee_snapped, :right_knee_slack, :right_knee_snapped]
   expect tally(tab) == "4 of 14 in play"
   expect prompt(tab)
-    == ["Test 2 · Left step", "Rock the leg bar, left end up.", "Which knee lifts?"]
+    == ["Test 2 · Left step", "Rock the leg bar, raising the end on his left.", "Which knee lifts?"]
   expect tab.texts(css(".answer > span"))
     == ["His left, all the way", "His left, only a little", "His right, all the way", "Neither one"]
 }

@@ -10,7 +10,7 @@ test "the dragging left foot is traced, and gets its repair note" {
   press_each(tab, ["One foot drags", "His left, only a little"])
   expect steps.prompt(tab)[..2] == ["Fault found", "Left knee string slack"]
   expect tab.texts(css(".repair li")) == [
-    "Loosen the knot at the left end of the leg bar.",
+    "Loosen the knot at the end of the leg bar on his left.",
     "With the control level, draw the thread through until his left foot stands flat.",
     "Tie it off with two half hitches.",
   ]
@@ -22,7 +22,7 @@ test "a repair comes with a test of whether it has worked" {
   tab = open_tab("/")
   press_each(tab, ["One hand hangs low", "His left, all the way", "Neither one"])
   expect tab.texts(css(".repair-check p")) == [
-    "Rock the hand bar, right end up. Which hand lifts?",
+    "Rock the hand bar, raising the end on his right. Which hand lifts?",
     "Still wrong: Neither one",
     "Mended: His right, all the way",
   ]
@@ -76,7 +76,8 @@ test "a fault that's found by elimination can be confirmed" {
   tab = open_tab("/")
   press_each(tab, all_looks_well)
   expect steps.prompt(tab)[1] == "Hand strings crossed"
-  expect tab.texts(css(".confirmation p")) == ["Rock the hand bar, left end up. Which hand lifts?"]
+  expect tab.texts(css(".confirmation p"))
+    == ["Rock the hand bar, raising the end on his left. Which hand lifts?"]
   expect tab.is_visible("If that shows the fault:")
 
   press_each(tab, ["His right, all the way"])
@@ -110,7 +111,8 @@ test "not being able to confirm a fault keeps the warning, and offers the tests 
   press_each(tab, all_looks_well)
   press_each(tab, ["I can't tell"])
   expect tab.is_visible(warning) and tab.count(css(".retries")) == 0
-  expect tab.texts(css(".confirmation p")) == ["Rock the hand bar, right end up. Which hand lifts?"]
+  expect tab.texts(css(".confirmation p"))
+    == ["Rock the hand bar, raising the end on his right. Which hand lifts?"]
 
   press_each(tab, ["I can't tell"])
   expect steps.prompt(tab)[1] == "Hand strings crossed" and tab.is_visible(warning)

@@ -7,14 +7,15 @@ test "a lamp opens its fault's card, without answering anything" {
   tab = open_tab("/")
   tab.click("Right hand string slack: in play")
   expect tab.texts(css(".standing")) == ["Still in play"]
-  expect tab.texts(css(".route")) == ["From the right end of the hand bar to his right hand."]
+  expect tab.texts(css(".route"))
+    == ["From the end of the hand bar on his right, down to his right hand."]
   expect tab.texts(css(".symptom")) == [
     "Level hang: One hand hangs low",
     "Right wave: His right, only a little",
     "Both hands: His right is lower",
   ]
   expect tab.texts(css("dialog .repair li"))[0]
-    == "Loosen the knot at the right end of the hand bar."
+    == "Loosen the knot at the end of the hand bar on his right."
   expect tab.count(css("dialog [data-string=right_hand] .flaw")) == 1
 
   tab.click("Close")

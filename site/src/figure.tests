@@ -100,7 +100,7 @@ test "each part of the control that an instruction names is labeled in the right
 test "the drawing rocks the same end of the bar that a confirming test asks for" {
   tab = open_tab("/")
   press_each(tab, ["Nothing, he hangs true", "He nods", "His left, all the way", "I can't tell"])
-  expect tab.is_visible("Rock the hand bar, right end up. Which hand lifts?")
+  expect tab.is_visible("Rock the hand bar, raising the end on his right. Which hand lifts?")
   expect tab.attribute(css("figure .arrow"), "data-arrow") == "right_hand"
 }
 

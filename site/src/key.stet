@@ -41,11 +41,11 @@ pub Test is Json
 
 pub table instruction(test: Test) -> Str {
   :hang       => "Hold the control level and still."
-  :left_step  => "Rock the leg bar, left end up."
-  :right_step => "Rock the leg bar, right end up."
+  :left_step  => "Rock the leg bar, raising the end on his left."
+  :right_step => "Rock the leg bar, raising the end on his right."
   :both_knees => "Lift the whole leg bar, keeping it level."
-  :left_wave  => "Rock the hand bar, left end up."
-  :right_wave => "Rock the hand bar, right end up."
+  :left_wave  => "Rock the hand bar, raising the end on his left."
+  :right_wave => "Rock the hand bar, raising the end on his right."
   :both_hands => "Lift the whole hand bar, keeping it level."
   :nod        => "Tip the nose of the control down."
   :look_up    => "Tip the nose of the control up."

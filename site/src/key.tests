@@ -21,8 +21,8 @@ table pull_on_nose(words: Str) -> Height {
   else                                => :resting
 }
 
-fn pull_on_bar(words: Str, bar: Str, end: Str) -> Height {
-  is_rocked = words == "Rock the {bar}, {end} end up."
+fn pull_on_bar(words: Str, bar: Str, side: Str) -> Height {
+  is_rocked = words == "Rock the {bar}, raising the end on his {side}."
   is_lifted = words == "Lift the whole {bar}, keeping it level."
   if is_rocked or is_lifted { :raised } else { :resting }
 }

@@ -23,10 +23,10 @@ pub fn steps(fault: Fault) -> List<Text> {
 table top_of(string: String) -> Str {
   :head       => "the nose of the control"
   :back       => "the tail of the control"
-  :left_hand  => "the left end of the hand bar"
-  :right_hand => "the right end of the hand bar"
-  :left_knee  => "the left end of the leg bar"
-  :right_knee => "the right end of the leg bar"
+  :left_hand  => "the end of the hand bar on his left"
+  :right_hand => "the end of the hand bar on his right"
+  :left_knee  => "the end of the leg bar on his left"
+  :right_knee => "the end of the leg bar on his right"
 }
 
 table sign_of_right_length(string: String) -> Str {

@@ -4,10 +4,10 @@
 pub table String | label: Str   | route: Str {
   head           | "Head"       | "From the nose of the control to the top of his head"
   back           | "Back"       | "From the tail of the control to between his shoulders"
-  left_hand      | "Left hand"  | "From the left end of the hand bar to his left hand"
-  right_hand     | "Right hand" | "From the right end of the hand bar to his right hand"
-  left_knee      | "Left knee"  | "From the left end of the leg bar to his left knee"
-  right_knee     | "Right knee" | "From the right end of the leg bar to his right knee"
+  left_hand      | "Left hand"  | "From the end of the hand bar on his left, down to his left hand"
+  right_hand     | "Right hand" | "From the end of the hand bar on his right, down to his right hand"
+  left_knee      | "Left knee"  | "From the end of the leg bar on his left, down to his left knee"
+  right_knee     | "Right knee" | "From the end of the leg bar on his right, down to his right knee"
 }
 
 pub type Trouble = slack | snapped | crossed
