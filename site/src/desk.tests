@@ -18,6 +18,18 @@ test "the dragging left foot is traced, and gets its repair note" {
   expect tab.count(css(".answer")) == 0
 }
 
+// A crossed pair whose right string has snapped gives these answers too.
+test "a string that seems snapped is felt before it's cut, in case it's whole and crossed" {
+  tab = open_tab("/")
+  press_each(tab, ["One foot drags", "Neither one"])
+  expect steps.prompt(tab)[1] == "Left knee string snapped"
+  expect tab.texts(css(".repair li"))[..3] == [
+    "Feel up the string from his left knee. If it's whole, cut nothing.",
+    "A whole string that runs to the wrong end of the leg bar, not the end on his left, means a crossed pair. Uncross it, then start over.",
+    "If it's broken, cut away both loose ends, so that they can't snag.",
+  ]
+}
+
 test "a repair comes with a test of whether it has worked" {
   tab = open_tab("/")
   press_each(tab, ["One hand hangs low", "His left, all the way", "Neither one"])
