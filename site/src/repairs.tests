@@ -38,3 +38,41 @@ test "whatever a fault lets drop, its repair draws back into place before tying 
     expect before_tying.contains("until {in_place(string)}")
   }
 }
+
+// A string has to be felt from this end, since a crossed one's top is in its partner's place.
+table end_on_him(string: String) -> Str {
+  :head       => "the top of his head"
+  :back       => "the eye between his shoulders"
+  :left_hand  => "his left hand"
+  :right_hand => "his right hand"
+  :left_knee  => "his left knee"
+  :right_knee => "his right knee"
+}
+
+fn cuts(step: Str) -> Bool {
+  step.lower_ascii().replace("cut nothing", "").contains("cut")
+}
+
+test "no note cuts a string until it has been felt to be broken" {
+  fault = each(Fault.all)
+  note = steps(fault)
+  expect note.any(step => cuts(step)) == (fault.trouble == :snapped)
+  for step in note.filter(it => cuts(it)) {
+    expect step.starts_with("If it's broken, ")
+    expect note[0]
+      == "Feel up the string from {end_on_him(fault.strings[0])}. If it's whole, cut nothing."
+  }
+}
+
+test "a snapped string's note warns of a crossed pair before any cut, if the string has a pair" {
+  fault = each(Fault.all.filter(it => it.trouble == :snapped))
+  note = steps(fault)
+  if motion.partner(fault.strings[0]) == fault.strings[0] {
+    expect not note.join(" ").contains("cross")
+  } else {
+    first_cut = note.find_where(step => cuts(step)) else panic("nothing is cut")
+    warning = note[..first_cut].join(" ")
+    expect warning.contains("A whole string that runs to the wrong end")
+    expect warning.contains("means a crossed pair. Uncross it, then start over.")
+  }
+}
