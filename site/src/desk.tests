@@ -47,7 +47,7 @@ test "two faults that no test separates are both shown, each with its repair" {
   expect steps.prompt(tab)[2].starts_with("No test can separate them.")
   expect tab.texts(css("summary")) == ["Back string slack", "Back string snapped"]
   expect tab.is_visible("Loosen the knot at the tail of the control.")
-  expect tab.is_visible("Cut away both loose ends, so that they can't snag.")
+  expect tab.is_visible("If it's broken, cut away both loose ends, so that they can't snag.")
   expect tab.count(css(".retries button")) == 0
 }
 

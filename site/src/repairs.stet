@@ -29,6 +29,15 @@ table top_of(string: String) -> Str {
   :right_knee => "the end of the leg bar on his right"
 }
 
+// Where a string ends up if its pair is crossed.
+table wrong_top_of(string: String) -> Str? {
+  :head or :back => none
+  :left_hand     => "the wrong end of the hand bar, not the end on his left"
+  :right_hand    => "the wrong end of the hand bar, not the end on his right"
+  :left_knee     => "the wrong end of the leg bar, not the end on his left"
+  :right_knee    => "the wrong end of the leg bar, not the end on his right"
+}
+
 table sign_of_right_length(string: String) -> Str {
   :head                     => "he looks straight ahead"
   :back                     => "it just takes his weight"
@@ -42,10 +51,17 @@ fn shorten(string: String) -> List<Text> {
 }
 
 fn restring(string: String, bottom: Str) -> List<Text> {
-  [
-    "Cut away both loose ends, so that they can't snag.",
-    "Knot new thread to {bottom}, and lead it up to {top_of(string)}.",
-  ] + set_length(string)
+  // Two faults at once can look like this one, so the string may be whole.
+  var note: List<Text> = ["Feel up the string from {bottom}. If it's whole, cut nothing."]
+  if wrong_top_of(string) is some(top) {
+    note.push(
+      "A whole string that runs to {top}, means a crossed pair. Uncross it, then start over."
+    )
+  }
+
+  note.push("If it's broken, cut away both loose ends, so that they can't snag.")
+  note.push("Knot new thread to {bottom}, and lead it up to {top_of(string)}.")
+  note + set_length(string)
 }
 
 fn set_length(string: String) -> List<Text> {
