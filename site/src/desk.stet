@@ -90,6 +90,9 @@ pub view Desk() {
     :tied(faults) => <Tie faults={faults}/>
     :asking(_) | :all_clear | :no_fit => {}
   }
+  if session.stage is :found(_) | :tied(_) {
+    <p>"The key finds one fault at a time. Start over after the repair, in case he has another."</p>
+  }
 }
 
 pub view RepairNote(fault: Fault) {

@@ -199,6 +199,21 @@ test "nobody is told how to mend a sound king before they've seen or heard the w
   }
 }
 
+test "just the verdicts that name a fault or a tie say to start over after the repair, and only once" {
+  (answers, legend, times) = each(
+    ("One foot drags/Neither one", "Fault found", 1),
+    ("Nothing, he hangs true/He nods/His left, all the way", "Fault found", 1),
+    ("One foot drags/I can't tell/I can't tell/I can't tell", "Too close to call", 1),
+    ("Nothing, he hangs true/He nods/His left, all the way/His left, all the way", "All clear", 0),
+    ("One foot drags/His right, all the way", "No match", 0),
+    ("One foot drags", "Test 2 · Left step", 0),
+  )
+  tab = open_tab("/")
+  tab.set_frame_rate(1)
+  press_each(tab, answers.split('/').list())
+  expect steps.prompt(tab)[0] == legend and steps.second_fault_warnings(tab) == times
+}
+
 test "answers that disagree name no fault" {
   tab = open_tab("/")
   press_each(tab, ["One foot drags", "His right, all the way"])

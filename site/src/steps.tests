@@ -20,6 +20,12 @@ pub fn prompt(tab: BrowserTab) -> List<Text> { tab.texts(css(".prompt > *")) }
 
 pub fn tally(tab: BrowserTab) -> Text { tab.texts(css(".tally")).join("") }
 
+// How many times the page warns of a second fault.
+pub fn second_fault_warnings(tab: BrowserTab) -> Int {
+  words = "The key finds one fault at a time. Start over after the repair, in case he has another."
+  tab.texts(css("p")).count(line => line == words)
+}
+
 pub fn number_at(tab: BrowserTab, selector: Str, attribute: Str) -> F64 {
   tab.attribute(css(selector), attribute)?.to_float() else panic("{selector} has no {attribute}")
 }
