@@ -10,6 +10,14 @@ import ./verdict
 // A tie of more faults than this has its repair notes folded away.
 const most_open_notes = 2
 
+const number_words: [Str] = [
+  "zero", "one", "two", "three", "four", "five", "six", "seven", "eight", "nine", "ten", "eleven",
+  "twelve", "thirteen", "fourteen",
+]
+
+// A tie can hold every fault.
+claim number_words.size > Fault.all.size
+
 data Prompt { legend: Text, heading: Text, detail: Text }
 
 live prompt = match session.stage {
@@ -25,7 +33,7 @@ live prompt = match session.stage {
   }
   :tied(faults) => Prompt {
     legend: "Too close to call",
-    heading: "It's one of these {faults.size}",
+    heading: "It's one of these {number_words[faults.size]}",
     detail: if @retries.is_empty() {
       "No test can separate them. Run a finger down the string to feel which it is."
     } else {

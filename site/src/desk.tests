@@ -43,7 +43,7 @@ test "a repair comes with a test of whether it has worked" {
 test "two faults that no test separates are both shown, each with its repair" {
   tab = open_tab("/")
   press_each(tab, ["Nothing, he hangs true", "He sinks, with no nod"])
-  expect steps.prompt(tab)[1] == "It's one of these 2"
+  expect steps.prompt(tab)[1] == "It's one of these two"
   expect steps.prompt(tab)[2].starts_with("No test can separate them.")
   expect tab.texts(css("summary")) == ["Back string slack", "Back string snapped"]
   expect tab.is_visible("Loosen the knot at the tail of the control.")
@@ -64,6 +64,7 @@ test "a tie offers a retry of just the unclear tests that would break it" {
 test "someone who can never tell is left with every fault" {
   tab = open_tab("/")
   for _ in 0..9 { press_each(tab, ["I can't tell"]) }
+  expect steps.prompt(tab)[1] == "It's one of these fourteen"
   expect tab.texts(css("summary")) == Fault.all.map(fault => "{fault.title}")
   expect tab.count(css(".retries button")) == 9
 }
