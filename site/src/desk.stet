@@ -93,10 +93,12 @@ pub view Desk() {
     :found(fault) => {
       if @precaution is not none { <h3 class="legend">"If that shows the fault:"</h3> }
       <RepairNote fault={fault}/>
-      if session.open_test is none { <RepairCheck fault={fault}/> }
     }
     :tied(faults) => <Tie faults={faults}/>
     :asking(_) | :all_clear | :no_fit => {}
+  }
+  if verdict.repair_test(session.current) is some(test) {
+    <RepairCheck test={test} suspects={session.suspects}/>
   }
   if session.stage is :found(_) | :tied(_) {
     <p>"The key finds one fault at a time. Start over after the repair, in case he has another."</p>

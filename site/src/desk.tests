@@ -51,6 +51,40 @@ test "two faults that no test separates are both shown, each with its repair" {
   expect tab.count(css(".retries button")) == 0
 }
 
+test "the back string's two notes are followed by one check" {
+  tab = open_tab("/")
+  press_each(tab, ["Nothing, he hangs true", "He sinks, with no nod"])
+  snapped = tab.texts(css("details:last-child li"))
+  expect snapped[0].starts_with("Feel up the string from the eye between his shoulders.")
+  expect not snapped.join(" ").contains("cross")
+  expect tab.texts(css(".repair-check h3")) == ["Before he goes back on"]
+  expect tab.texts(css(".tie + .repair-check p")) == [
+    "Tip the nose of the control down. Does he nod?",
+    "Still wrong: He sinks, with no nod",
+    "Mended: He nods",
+  ]
+}
+
+test "a tie's check counts what either fault would show as still wrong" {
+  tab = open_tab("/")
+  press_each(tab, ["His head droops", "I can't tell"])
+  expect tab.texts(css("summary")) == ["Head string slack", "Head string snapped"]
+  expect tab.texts(css(".retries button")) == ["Retry look up"]
+  expect tab.texts(css(".repair-check p")) == [
+    "Tip the nose of the control up. How far does his chin lift?",
+    "Still wrong: Only as far as level",
+    "Still wrong: It stays on his chest",
+    "Mended: He looks right up",
+  ]
+}
+
+test "a tie between two strings has no check" {
+  tab = open_tab("/")
+  press_each(tab, ["One foot drags", "I can't tell", "I can't tell", "I can't tell"])
+  expect steps.prompt(tab)[1] == "It's one of these four"
+  expect tab.count(css(".repair-check")) == 0
+}
+
 test "a tie offers a retry of just the unclear tests that would break it" {
   tab = open_tab("/")
   press_each(tab, ["I can't tell", "His left is lower", "I can't tell"])
@@ -151,6 +185,20 @@ test "a tie that has never shown itself has the warning too" {
   expect tab.texts(css(".confirmation p")) == ["Tip the nose of the control down. Does he nod?"]
   press_each(tab, ["He nods"])
   expect steps.prompt(tab)[1] == "His strings seem sound"
+}
+
+test "a check waits while a confirming test is open, for a tie as for a single fault" {
+  (answers, retry) = each(
+    ("I can't tell/His left, all the way/His left, all the way", "Retry nod"),
+    ("He nods/His left, all the way/I can't tell/I can't tell", "Retry left wave"),
+  )
+  tab = open_tab("/")
+  tab.set_frame_rate(1)
+  press_each(tab, ["Nothing, he hangs true"])
+  press_each(tab, answers.split('/').list())
+  expect tab.count(css(".repair-check")) == 1
+  press_each(tab, [retry])
+  expect tab.is_visible(warning) and tab.count(css(".repair-check")) == 0
 }
 
 test "on a phone, the warning on the back string's tie is in sight" {

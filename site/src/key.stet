@@ -119,6 +119,15 @@ claim every fault: Fault {
   Test.all.any(test => sign_of(test, fault) != sound_sign(test))
 }
 
+// All that a test could show, if he has one of these faults.
+pub fn signs_of(test: Test, faults: [Fault]) -> List<Sign> {
+  claim every sign: Sign {
+    result.has(sign) == (any fault in faults { sign_of(test, fault) == sign })
+  }
+
+  test.signs.filter(sign => faults.any(fault => sign_of(test, fault) == sign))
+}
+
 pub fn look_alike(a: Fault, b: Fault) -> Bool {
   Test.all.all(test => sign_of(test, a) == sign_of(test, b))
 }
@@ -141,10 +150,12 @@ pub fn telltale(fault: Fault) -> Test {
 }
 
 // That test checks a repair, so it also has to show a new string that's slack or crossed.
-claim every mended: Fault {
-  every botched: Fault {
-    if mended.strings.all(string => botched.strings.has(string)) {
-      sign_of(telltale(mended), botched) != sound_sign(telltale(mended))
+pub proof fn a_telltale_shows_a_botched_repair() {
+  claim every mended: Fault {
+    every botched: Fault {
+      if mended.strings.all(string => botched.strings.has(string)) {
+        sign_of(telltale(mended), botched) != sound_sign(telltale(mended))
+      }
     }
   }
 }

@@ -3,15 +3,15 @@ import ./key
 import ./rig { Fault }
 import ./thumbnail { Thumbnail }
 
-pub view RepairCheck(fault: Fault) {
-  live test = key.telltale(fault)
-
+pub view RepairCheck(test: key.Test, suspects: [Fault]) {
   <div class="repair-check">
     <h3 class="legend">"Before he goes back on"</h3>
-    <p>"{key.instruction(@test)} {key.question(@test)}"</p>
+    <p>"{key.instruction(test)} {key.question(test)}"</p>
     <div class="outcomes">
-      <Outcome title="Still wrong" test={@test} sign={key.sign_of(@test, fault)}/>
-      <Outcome title="Mended" test={@test} sign={key.sound_sign(@test)}/>
+      for sign in key.signs_of(test, suspects) {
+        <Outcome title="Still wrong" test={test} sign={sign}/>
+      }
+      <Outcome title="Mended" test={test} sign={key.sound_sign(test)}/>
     </div>
   </div>
 }

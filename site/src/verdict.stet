@@ -149,6 +149,45 @@ pub fn open_test(inquiry: Inquiry) -> Test? {
   if stage_of(inquiry) is :asking(test) { test } else { confirming_test(inquiry) }
 }
 
+spec fn are_slack_and_snapped_of_one_string(faults: [Fault]) -> Bool {
+  faults.size == 2
+    and (any slack in faults {
+      any snapped in faults {
+        slack.trouble == :slack and snapped.trouble == :snapped and slack.strings == snapped.strings
+      }
+    })
+}
+
+// The test that shows whether the repair has worked, before he goes back on.
+pub fn repair_test(inquiry: Inquiry) -> Test? {
+  claim (result is not none)
+    == (open_test(inquiry) is none and match stage_of(inquiry) {
+      :found(_) => true
+      :tied(faults) => are_slack_and_snapped_of_one_string(faults)
+      :asking(_) | :all_clear | :no_fit => false
+    })
+
+  // The harm to avoid is passing a king who still has the fault, or a new one on the same string.
+  claim if result is some(test) { shows_every_suspect(test, inquiry) }
+  claim if result is some(test) {
+    every mended in inquiry.suspects() {
+      every botched: Fault {
+        if mended.strings.all(string => botched.strings.has(string)) {
+          sign_of(test, botched) != sound_sign(test)
+        }
+      }
+    }
+  }
+
+  proof key.a_telltale_shows_a_botched_repair()
+  if open_test(inquiry) is not none { return none }
+  match stage_of(inquiry) {
+    :found(fault) => key.telltale(fault)
+    :tied([a, b]) if a.strings == b.strings and a.trouble != b.trouble => key.telltale(a)
+    else => none
+  }
+}
+
 // A tie with nothing to retry says "No test can separate them", and that's true of all nine.
 pub proof fn a_tie_with_no_retry_is_final(inquiry: Inquiry, test: Test) {
   require stage_of(inquiry) is :tied(_) and worth_retrying(inquiry).is_empty()
