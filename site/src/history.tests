@@ -15,6 +15,13 @@ test "each answer is listed, with how many suspects taking it back would restore
   expect tab.texts(css(".history small")) == ["restores 9", "restores 2", "restores none"]
 }
 
+test "a screen reader hears how many suspects taking an answer back restores" {
+  tab = open_tab("/")
+  press_each(tab, ["One foot drags", "Neither one"])
+  expect tab.name_of(css(".history li:first-child button")) == "Take back level hang, restores none"
+  expect tab.name_of(css(".history li:last-child button")) == "Take back left step, restores 3"
+}
+
 test "taking back the last answer returns to its test and its lamps" {
   tab = open_tab("/")
   press_each(tab, ["One foot drags"])
