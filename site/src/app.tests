@@ -68,6 +68,19 @@ test "the key still works when the browser won't save anything" {
   expect prompt(tab)[1] == "Left knee string snapped"
 }
 
+test "a screen reader hears every word that's on a button with a label of its own" {
+  tab = open_tab("/")
+  press_each(tab, ["One foot drags", "Neither one"])
+  tab.click("Left knee string snapped: in play")
+  faces = tab.texts(css("button[aria-label]"))
+  expect faces.has("Take back restores 3") and faces.has("snapped")
+  for face in faces {
+    for word in face.words() {
+      expect tab.texts(css("button[aria-label]:not([aria-label*='{word}'])", text: face)) == []
+    }
+  }
+}
+
 test "on a phone, the drawing is beside the question and every answer is in reach" {
   tab = open_tab("/")
   tab.resize(each(320, 390), 700)
