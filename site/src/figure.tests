@@ -2,7 +2,7 @@ import test_tabs { BrowserTab, css, open_tab, wait }
 import ./point { Point }
 import ./pose { Pose }
 import ./rig { String }
-import ./steps { number_at, press_each }
+import ./steps { number_at, press_each, take_back }
 import ./threads
 
 with test_tabs
@@ -39,7 +39,7 @@ test "the king and his strings dim as suspects are cleared, and light again" {
   expect glowing(tab, "full") == [:left_knee] and glowing(tab, "out").size == 5
   expect lit_parts(tab) == [:left_knee] and ringed(tab) == [:left_knee]
 
-  press_each(tab, ["Take back left step"])
+  press_each(tab, [take_back(:left_step)])
   expect lit_parts(tab) == [:left_knee, :right_knee] and ringed(tab).is_empty()
 }
 
@@ -67,7 +67,7 @@ test "a snapped string is drawn in two pieces, and a slack one in a curve" {
   tab = open_tab("/")
   press_each(tab, ["One foot drags", "Neither one"])
   expect path_of(tab, :left_knee).bytes.count(byte => byte == 'M') == 2
-  press_each(tab, ["Take back left step", "His left, only a little"])
+  press_each(tab, [take_back(:left_step), "His left, only a little"])
   expect path_of(tab, :left_knee).bytes.count(byte => byte == 'M') == 1
   expect path_of(tab, :left_knee).has('C')
 }

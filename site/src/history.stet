@@ -32,6 +32,7 @@ pub view History() {
 
 view Entry(answer: Answer) {
   live restored = session.current.cleared_only_by(answer.test).size
+  live effect = if @restored == 0 { "restores none" } else { "restores {@restored}" }
 
   <li>
     <div class="said">
@@ -39,13 +40,11 @@ view Entry(answer: Answer) {
       <span>{answer.seen?.label else "Couldn't tell"}</span>
     </div>
     <button
-      aria-label="Take back {answer.test.title.lower_ascii()}"
+      aria-label="Take back {answer.test.title.lower_ascii()}, {@effect}"
       on.click={session.carry_out(:take_back(answer.test))}
     >
       "Take back"
-      <small>
-        if @restored == 0 { "restores none" } else { "restores {@restored}" }
-      </small>
+      <small>{@effect}</small>
     </button>
   </li>
 }

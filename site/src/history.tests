@@ -1,6 +1,6 @@
 import test_tabs { css, open_tab, wait }
 import ./rig { Fault }
-import ./steps { lit_lamps, press_each, prompt, tally }
+import ./steps { lit_lamps, press_each, prompt, take_back, tally }
 
 with test_tabs
 
@@ -26,13 +26,13 @@ test "taking back the last answer returns to its test and its lamps" {
   tab = open_tab("/")
   press_each(tab, ["One foot drags"])
   before = (prompt(tab), lit_lamps(tab))
-  press_each(tab, ["Neither one", "Take back left step"])
+  press_each(tab, ["Neither one", take_back(:left_step)])
   expect (prompt(tab), lit_lamps(tab)) == before
 }
 
 test "taking back an earlier answer keeps the later one, and all that it rules out" {
   tab = open_tab("/")
-  press_each(tab, ["One foot drags", "His left, all the way", "Take back level hang"])
+  press_each(tab, ["One foot drags", "His left, all the way", take_back(:hang)])
   lit = lit_lamps(tab)
   expect Fault.all.filter(fault => not lit.has(fault))
     == [:left_knee_slack, :left_knee_snapped, :knees_crossed]
@@ -41,7 +41,7 @@ test "taking back an earlier answer keeps the later one, and all that it rules o
 
 test "taking back a wrong answer gets out of a dead end" {
   tab = open_tab("/")
-  press_each(tab, ["One foot drags", "His right, all the way", "Take back level hang"])
+  press_each(tab, ["One foot drags", "His right, all the way", take_back(:hang)])
   expect prompt(tab)[1] == "Knee strings crossed"
 }
 
@@ -65,7 +65,7 @@ test "the second half of a double tap on Undo takes nothing back" {
   tab = open_tab("/")
   press_each(tab, ["One foot drags", "Start over"])
   tab.click("Undo")
-  tab.click("Take back level hang")
+  tab.click(take_back(:hang))
   expect tab.texts(css(".said")) == ["Level hang: One foot drags"]
 }
 

@@ -1,7 +1,7 @@
 // The screens whose light is measured. A page test can't read pixels, so test/light.mjs has these
 // photographed, and measures the pictures.
 import test_tabs { css, open_tab }
-import ./steps { press_each }
+import ./steps { press_each, take_back }
 
 const lamp = "Left knee string slack: in play"
 const all_looks_well: [Str] = ["Nothing, he hangs true", "He nods", "His left, all the way"]
@@ -37,7 +37,7 @@ pub fn photograph(scene: Scene, brightness: Int) {
       tab.hover("Neither one")
     }
     :held_button => {
-      tab.hover("Take back level hang")
+      tab.hover(take_back(:hang))
       tab.pointer_down()
     }
     :selected_text => tab.double_click(css(".prompt h2"))

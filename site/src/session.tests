@@ -3,7 +3,7 @@ import test_tabs { BrowserTab, css, open_tab, wait }
 import ./key { Test }
 import ./motion
 import ./rig { Fault, String }
-import ./steps { prompt, tally }
+import ./steps { prompt, take_back, tally }
 
 with test_tabs
 
@@ -86,7 +86,7 @@ fn Model.play(edit self, tab: BrowserTab, move: Move) {
     }
     :take_back(choice) => if not @said.is_empty() {
       gone = @said.remove(choice % @said.size)
-      tab.click("Take back {gone.test.title.lower_ascii()}")
+      tab.click(take_back(gone.test))
     }
     :retry(choice) => @retry(tab, choice)
     :backspace => {

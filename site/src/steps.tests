@@ -1,5 +1,6 @@
 // What the page tests do and read.
 import test_tabs { BrowserTab, css, wait }
+import ./key { Test }
 import ./rig { Fault }
 import ./session
 
@@ -9,6 +10,11 @@ pub fn press_each(tab: BrowserTab, labels: [Str]) {
     tab.click(label)
     wait(session.settle_time)
   }
+}
+
+// The button that takes back a test's answer, however many suspects that restores.
+pub fn take_back(test: Test) -> Text {
+  css("button[aria-label^='Take back {test.title.lower_ascii()},']")
 }
 
 pub fn lit_lamps(tab: BrowserTab) -> List<Fault> {
