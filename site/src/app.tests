@@ -1,4 +1,4 @@
-import test_tabs { css, open_tab, wait }
+import test_tabs { BrowserTab, css, open_tab, wait }
 import ./key
 import ./rig { Fault }
 import ./session
@@ -97,6 +97,24 @@ test "on a phone, starting over from far down the page brings the question into 
   tab.resize(390, 600)
   press_each(tab, ["Nothing, he hangs true", "He sinks, with no nod", "Start over"])
   expect tab.bounding_box(css(".prompt")).y >= 0.0
+}
+
+// How many of a target's elements are wholly inside a window of this size.
+fn count_on_screen(tab: BrowserTab, target: Str, width: Int, height: Int) -> Int {
+  tab.bounding_boxes(target).count(
+    box => 0.0 <= box.x <= F64(width) - box.width and 0.0 <= box.y <= F64(height) - box.height
+  )
+}
+
+// A line of 11 px type, which is about the smallest elsewhere on the panel, is this tall.
+const readable_height = 13.0
+
+test "on a phone on its side, the left step fits, and I can read which side is his left" {
+  tab = open_tab("/")
+  tab.resize(800, 390)
+  press_each(tab, ["One foot drags"])
+  expect count_on_screen(tab, css("h1, .prompt h2, .answer, .unsure"), 800, 390) == 7
+  expect tab.bounding_box(css(".side", text: "his left")).height >= readable_height
 }
 
 test "after any fumbling in the dark, the lamps agree with the answers that are listed" {
