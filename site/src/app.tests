@@ -117,6 +117,23 @@ test "on a phone on its side, the left step fits, and I can read which side is h
   expect tab.bounding_box(css(".side", text: "his left")).height >= readable_height
 }
 
+test "on any phone on its side, each test fits without scrolling, beside readable sides" {
+  set_time_limit(120s)
+  (width, height) = each((800, 390), (667, 375), (740, 360), (932, 430))
+  tab = open_tab("/")
+  tab.resize(width, height)
+  tab.set_reduced_motion(true)
+
+  // Someone who can never tell is asked every test.
+  for _ in key.Test.all {
+    parts = css("h1, .prompt, .answer, .unsure, figure .side")
+    expect count_on_screen(tab, parts, width, height) == tab.count(css(".answer")) + 5
+    expect tab.bounding_boxes(css("figure .side")).all(box => box.height >= readable_height)
+    expect not tab.bounding_box(css("figure")).overlaps(tab.bounding_box(css(".prompt")))
+    press_each(tab, ["I can't tell"])
+  }
+}
+
 test "after any fumbling in the dark, the lamps agree with the answers that are listed" {
   set_time_limit(120s)
   tab = open_tab("/")
