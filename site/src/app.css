@@ -45,3 +45,11 @@ main {
     background: none;
   }
 }
+
+/* A phone on its side keeps the drawing in a column of its own, and has no height to spare. */
+@media (35rem <= width < 66rem) and (height < 30rem) {
+  .console { --inset: 0.6rem; --gutter: 0.5rem }
+  header { height: 2.75rem }
+  main { grid-template: "figure desk" "suspects suspects" / minmax(0, 1fr) minmax(0, 2fr) }
+  .figure { grid-area: figure; width: auto; height: calc(100svh - 3.25rem); margin: 0 }
+}

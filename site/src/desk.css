@@ -30,3 +30,9 @@
 @media (width < 44rem) {
   .prompt { align-content: center; min-height: var(--figure-height); margin-left: var(--figure-width); padding: 2.4rem 0 0 0.4rem }
 }
+
+@media (35rem <= width < 66rem) and (height < 30rem) {
+  .prompt { gap: 0.2rem; min-height: 0; margin: 0; padding: 0 }
+  .prompt h2 { font-size: clamp(1.15rem, 2.8vw, 1.45rem) }
+  .detail.asks { font-size: 1.15rem }
+}

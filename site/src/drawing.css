@@ -33,3 +33,9 @@ text {
   .bar { stroke-width: 12 }
   .arrow { stroke-width: 4 }
 }
+
+@media (35rem <= width < 66rem) and (height < 30rem) {
+  text { font-size: 22px; letter-spacing: -0.04em; text-transform: none }
+  .side { font-size: 31px }
+  .arrow { stroke-width: 4 }
+}

@@ -58,3 +58,8 @@
   .bank li { flex-wrap: nowrap; align-items: center }
   .bank .legend { flex-basis: 5.6rem }
 }
+
+@media (35rem <= width < 66rem) and (height < 30rem) {
+  .pips { position: static }
+  .pips .legend { flex-basis: auto; margin-left: 0.5rem }
+}

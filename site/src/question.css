@@ -52,3 +52,9 @@ kbd {
 @media (width < 22.5rem) {
   .answer { flex-direction: column; gap: 0.1rem; font-size: 0.85rem; text-align: center }
 }
+
+@media (35rem <= width < 66rem) and (height < 30rem) {
+  .answers { gap: 0.4rem }
+  .answer { min-height: 0; padding-block: 0.15rem }
+  .unsure { min-height: 2.75rem }
+}

@@ -22,6 +22,7 @@ pub table Scene   | shows: Str          | presses: [Str] {
   held_button     | "Which knee lifts?" | ["One foot drags"]
   selected_text   | "What hangs wrong?" | []
   phone           | "Which knee lifts?" | ["One foot drags"]
+  phone_on_side   | "Which knee lifts?" | ["One foot drags"]
 }
 
 pub fn photograph(scene: Scene, brightness: Int) {
@@ -42,6 +43,7 @@ pub fn photograph(scene: Scene, brightness: Int) {
     }
     :selected_text => tab.double_click(css(".prompt h2"))
     :phone => tab.resize(390, 700)
+    :phone_on_side => tab.resize(800, 390)
     else => {}
   }
 
