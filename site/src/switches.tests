@@ -34,6 +34,16 @@ test "the dimmer sets the brightness, and both switches are remembered" {
   expect tab.attribute("From behind", "aria-pressed") == "true"
 }
 
+test "an answer outlasts the dimmer, From behind and a reload" {
+  tab = open_tab("/")
+  press_each(tab, ["One foot drags"])
+  tab.type("Brightness", "50")
+  tab.click("From behind")
+  tab.reload()
+  expect tab.texts(css(".said")) == ["Level hang: One foot drags"]
+  expect steps.tally(tab) == "4 of 14 in play" and steps.prompt(tab)[0] == "Test 2 · Left step"
+}
+
 test "seen from behind, the close-ups of his head still show his face" {
   tab = open_tab("/")
   press_each(tab, ["From behind", "His head droops"])
