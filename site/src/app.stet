@@ -12,11 +12,7 @@ import ./switches { Switches }
 
 // These cover every handler, including any that's added later. The answers are only ever replaced
 // by the outcome of a request.
-claim never uses Storage.set except [
-  session.move_to,
-  preferences.set_brightness,
-  preferences.turn_round,
-]
+claim never uses Storage.set except [session.move_to, preferences.save]
 
 claim never uses session.move_to except [session.carry_out]
 

@@ -16,8 +16,9 @@ pub live is_from_behind = @saved.value.is_from_behind
 // What a drawing's x is multiplied by. From the front, his left is on the right of the screen.
 pub live mirror = if @is_from_behind { -1 } else { 1 }
 
-pub fn set_brightness(chosen: Brightness) { @saved.change(it => it.brightness = chosen) }
+pub fn set_brightness(chosen: Brightness) { save(it => it.brightness = chosen) }
 
-pub fn turn_round() {
-  @saved.change(it => it.is_from_behind = not it.is_from_behind)
-}
+pub fn turn_round() { save(it => it.is_from_behind = not it.is_from_behind) }
+
+// A claim in app.stet makes this the switches' only way to storage, to keep them off the answers.
+fn save(make_change: pure fn(edit Preferences)) { @saved.change(make_change) }

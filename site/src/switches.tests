@@ -44,6 +44,19 @@ test "an answer outlasts the dimmer, From behind and a reload" {
   expect steps.tally(tab) == "4 of 14 in play" and steps.prompt(tab)[0] == "Test 2 · Left step"
 }
 
+test "no setting of either switch changes the answers, as shown or as saved" {
+  tab = open_tab("/")
+  tab.set_frame_rate(1)
+  press_each(tab, ["One foot drags", "I can't tell", "Neither one"][..each(0..=3)])
+  before = (tab.texts(css(".said")), tab.stored(:session, "inquiry"))
+  for brightness in 30..=100 by 5 {
+    tab.type("Brightness", "{brightness}")
+    expect (tab.texts(css(".said")), tab.stored(:session, "inquiry")) == before
+    press_each(tab, ["From behind"])
+    expect (tab.texts(css(".said")), tab.stored(:session, "inquiry")) == before
+  }
+}
+
 test "seen from behind, the close-ups of his head still show his face" {
   tab = open_tab("/")
   press_each(tab, ["From behind", "His head droops"])
