@@ -106,6 +106,7 @@ fn Model.play(edit self, tab: BrowserTab, move: Move) {
       @undoable = []
     }
     :look_around(fault) => {
+      tab.type("Brightness", "{30 + 5 * Int(fault)}")
       tab.click("From behind")
       tab.click(css(".lamp[aria-label^='{fault.title}']"))
       for name in ["1", "0", "backspace", "s", "escape"] { tab.press(name) }
@@ -165,8 +166,14 @@ fn Model.expect_verdict(self, tab: BrowserTab) {
     else => expect is_asking or tab.texts(css("summary")) == titles
   }
 
+  names_faults = not is_asking and not titles.is_empty()
   expect tab.is_visible("Nothing has looked wrong yet. To be sure:")
-    == (looks_sound and not is_asking and not titles.is_empty())
+    == (looks_sound and names_faults)
+  expect steps.second_fault_warnings(tab) == if names_faults { 1 } else { 0 }
+
+  is_one_string = titles is [first, second] and first.replace("slack", "snapped") == second
+  has_check = (titles.size == 1 or is_one_string) and asked_test(tab) is none
+  expect tab.count(css(".repair-check")) == if has_check { 1 } else { 0 }
 }
 
 test "after any presses and keys, the page agrees with a plain list of answers" (moves: Moves) {
