@@ -65,6 +65,12 @@ These hold for any answers, in any order. The files are in site/src.
 - While nothing has looked wrong, there's always a test to do or to retry, until the all clear.
 - Taking back a test that's offered for a retry opens that same test.
 
+**The repair's check** (verdict.stet, key.stet)
+
+- A check is chosen exactly when no test is open, and the verdict is one fault, or a tie between the slack and the snapped fault of one string.
+- Its test shows every suspect. It also shows any other fault of a slack or snapped string that's been mended.
+- The signs that are listed for a test and some faults are just those that one of them would show. That "Still wrong" lists them for the suspects is only tested.
+
 **The drawing's pose** (portrayal.stet)
 
 - Whenever a test is open, including a confirming one, the pose chosen is a sound king doing that test.
@@ -74,13 +80,13 @@ These hold for any answers, in any order. The files are in site/src.
 
 - Whatever is pressed, the page asks to save only what a request makes of the current answers. A request adds an answer to the test that's open, takes one back, clears them all, or undoes that. None loses an answer that it wasn't asked to remove.
 - Undo needs its button to be pressed, brings back just what starting over cleared, and never replaces newer answers.
-- The lamps, their cards, the drawing and the switches make no requests.
+- The lamps, their cards, the drawing and the switches make no requests. The switches can write to storage only through `save` in preferences.stet.
 - In the list of keys, 1 to 4 stand only for the open test's answers in order, 0 for "I can't tell", Backspace for taking back the last answer, and S for starting over.
 - No answer button or key makes an answer that its test doesn't offer.
 
 **The key** (key.stet, motion.stet)
 
-- Every fault shows in some test, including the one that's given to check its repair. That check also shows any other fault of a slack or snapped string that's been mended.
+- Every fault shows in some test.
 - What he does, with any one fault or none, is always among a test's answers.
 - A slack and a snapped back string are the only pair that no test separates.
 - The key's table agrees with a separate, simple model of how the strings move him.
@@ -89,7 +95,7 @@ These hold for any answers, in any order. The files are in site/src.
 
 - They know tests, signs and verdicts by name. They say nothing about the words or pictures that the page shows for them.
 - They don't say which request each button makes, or that a press or a key is heard at all.
-- They end where the answers are handed over to be saved. The only other code that may write to storage is the two switches', and no proof says what that writes.
+- They end where the answers are handed over to be saved. The only other code that may write to storage is the one line of the preferences' `save`, and no proof says what that writes.
 - Those about the page assume that it runs as Stet's experimental model of pages says.
 - They can't say that a real puppet moves as the model does.
 
@@ -101,10 +107,12 @@ Saved answers are checked as they're loaded. If they can't be read, answer a tes
 
 - With clear answers, it takes three tests or fewer to reach any fault, or the tied pair.
 - Whichever tests are unclear at first, retrying them with right answers ends in the right verdict. That's tried for every fault and a sound king, with every set of unclear tests.
-- The words. Each test's instruction and question are compared with the strings that the model pulls. The answers, repair notes, routes and labels are read back too. A repair has to lift whatever its fault lets drop, before the thread is tied off.
+- The words. Each test's instruction and question are compared with the strings that the model pulls. The answers, repair notes, routes and labels are read back too. A repair has to lift whatever its fault lets drop, before the thread is tied off. Every side that an instruction, a repair step or a route names has to be his. Every step that cuts has to depend on a break, in a note that begins by feeling the string.
+- Neither switch changes the answers, as they're shown or as they're saved. That's tried at every setting of both, with none to three answers.
+- Each of the nine tests fits without scrolling on four sizes of phone on its side, from 667 by 375 to 932 by 430, with "his left" and "his right" at least 13 px tall. A confirming test has a verdict above it, and may need scrolling.
 - The warning that nothing has looked wrong is on a small phone's first screen, above any repair, and in the part that's announced to screen readers. That's tried on each false alarm that a sound king gets when tests are unclear and none is taken back.
-- All that the page shows and does: the lamps, the counts, the drawings, the verdict and its warning, which button does what, double taps, saving and the layout on a phone. Generated runs of presses, keys and reloads are compared with a plain list of answers (session.tests).
-- The light (test/light.mjs). It photographs 15 screens in Chromium, including a fault's card, a toast, a notice and a phone. Each is taken with the dimmer at both ends, and again at its lowest under a high-contrast theme. No pixel may be brighter than the panel's ambers as the dimmer scales them, and no screen may give off over 2% of a white one's light. A new kind of screen needs a row in site/src/scenes.tests.
+- All that the page shows and does: the lamps, the counts, the drawings, the verdict with its warning, its check and its advice to start over, which button does what, what a screen reader calls it, double taps, saving and the layout on a phone. Generated runs of presses, keys and reloads are compared with a plain list of answers (session.tests).
+- The light (test/light.mjs). It photographs 16 screens in Chromium, including a fault's card, a toast, a notice and a phone held both ways. Each is taken with the dimmer at both ends, and again at its lowest under a high-contrast theme. No pixel may be brighter than the panel's ambers as the dimmer scales them, and no screen may give off over 2% of a white one's light. A new kind of screen needs a row in site/src/scenes.tests.
 
 Nothing checks other browsers, the browser's own bars, or how much light a real screen throws in the wings.
 
