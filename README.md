@@ -2,13 +2,13 @@
 
 A backstage key that works out which of a marionette's strings is slack, snapped or crossed, from how he moves. It's a web page with no server, in dim amber on near-black. It's written in Stet, whose pages are experimental.
 
-Hang the king up, do the test that the drawing acts out, and press the picture that matches what he does, or **I can't tell**. Lamps go out and the drawing dims until one fault is left, with its repair and a way to check it.
+Hang the king up, do the test that the drawing acts out, and press the picture that matches what he does, or **I can't tell**. Lamps go out and the drawing dims until one fault is left, with its repair. Press **I've mended this**, and the key checks the repair and looks for another fault, until he's **Ready to go on**.
 
 - **Take back** removes any answer, and says first how many suspects that will restore.
 - Press a **lamp** to see its fault, or to find out which answer cleared it.
 - Left and right are always the king's own. **From behind** turns the drawings round, and the slider dims the panel. Both are remembered.
-- The keys are 1 to 4 to answer, 0 if you can't tell, Backspace to take back, and S to start over.
-- Answers outlast a reload, but a new tab starts afresh. A second change to them within 350 ms is ignored, as a double tap.
+- The keys are 1 to 4 to answer, 0 if you can't tell, M to record the repair of a verdict's one fault, Backspace to take back, and S to start over.
+- Answers and repairs outlast a reload, but a new tab starts afresh. A second change to them within 350 ms is ignored, as a double tap.
 
 To run it, with Node 22.15 or later:
 
@@ -24,10 +24,27 @@ To run it, with Node 22.15 or later:
 - **The last suspect string may brighten.** It goes back to full glow, so that it stands out.
 - **The limits on light are right** as test/light.mjs has them.
 - **A reload may end Undo,** and after a failed save it may bring back the last answers that were saved.
-- **The key finds one fault at a time.** With two, it may name only one, or none, or a string that's whole: a crossed pair whose right string has snapped is taken for a snapped left one. So every verdict that names a fault or a tie says once to start over after the repair.
-- **Nothing is cut until it has been felt to be broken.** A snapped string's note begins by feeling up from the king, and says to cut nothing if it's whole. For a hand or a knee, it adds that a whole string at the wrong end of its bar means a crossed pair.
+- **The key finds one fault at a time.** With two, it may name only one, or none, or a string that's whole: a crossed pair whose right string has snapped is taken for a snapped left one. So every verdict that names a fault or a tie says once to record the repair.
+- **Nothing is cut until it has been felt to be broken.** A snapped string's note begins by feeling up from the king, and says to cut nothing if it's whole. It then offers the card of the likelier fault: the crossed pair if a hand or knee string runs to the wrong end of its bar, and otherwise that string's slack fault.
 - **An end of a bar is always named by his side,** as in "the end on his left", in every instruction, repair and card. From behind doesn't change those words.
-- **A tie between the slack and the snapped fault of one string has one check** of its repair, which shows either fault. Other ties have none. Like a single fault's check, it waits while a confirming test is open.
+
+## Seeing a repair through
+
+- **Recording it.** Every repair note, in a verdict, a tie or a card, ends with "I've mended this". That records its one fault and closes any card. The answers so far are put aside, so all 14 faults are back in play. The lamps, cards, drawing and "Your answers" count only the answers since the last repair.
+- **The check** comes first, headed "Before he goes back on". It's the test in which the mended fault stands out best, and it's answered like any other. Whenever it has no answer, it's the open test and no verdict shows, even if later answers stand.
+- **After the check,** tests are chosen as before. But a confirming test is asked as an ordinary one, with no fault named, and the all clear is headed "Ready to go on". If nothing has looked wrong and only unclear tests could clear the rest, the verdict shows with its warning and retries.
+- **"Tonight's repairs"** lists each one, oldest first, repeats included, with the first of these that applies:
+  - "Failed its check": its own check was answered with something that a sound king doesn't do.
+  - "Passed": since that repair, he has done what a sound king does in a test that would have shown that fault. Answers that a later repair put aside count, and those that were taken back don't.
+  - "Not checked".
+- **Taking it back.** The last repair can be taken back, by its button or Backspace, while no answer follows it. The answers that it put aside come back as they stood.
+- **Start over** clears the answers and the repairs, and Undo brings both back. A new answer or repair ends Undo.
+
+These must always hold:
+
+- "Ready to go on" shows only when, since the last repair, he has passed for each of the 14 faults a test that would have shown it.
+- A fault is in play exactly as long as it fits every answer since the last repair.
+- Recording a repair and taking it back changes nothing.
 
 ## The stringing plan
 
@@ -40,6 +57,9 @@ The plan and the repairs were devised for this page, and haven't been tried on a
 - **If two answers rule out the same fault,** taking back one doesn't restore it, since it still doesn't fit the other.
 - **The key offers all of a test's answers,** even those that fit no suspect, and says so if no single fault fits.
 - **If a fault or a tie is left though nothing has looked wrong,** the page names it and says so, ahead of any repair. It offers an untried test that would confirm it, or else a retry of the unclear tests that would help. So a sound king can get the all clear.
+- **A repair's own check is the one that's answered before the next repair.** The same test, done after a later repair, can pass the earlier one but can't fail it.
+- **M works on a verdict that has the warning,** since that names one fault too. Like the other keys, it does nothing while a card is open.
+- **One card is open at a time.** A card that's offered on another takes its place.
 
 ## What's proved
 
