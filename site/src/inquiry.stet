@@ -1,5 +1,5 @@
-// The answers given so far, and the suspects that they leave. Only the answers are kept. The
-// suspects are worked out from them each time, so the two can't drift apart.
+// The answers and repairs so far, and the suspects that they leave. The suspects aren't kept. They
+// are worked out from the answers each time, so the two can't drift apart.
 import json { Json }
 import ./key { Sign, Test, sign_of }
 import ./rig { Fault }
@@ -14,7 +14,18 @@ pub fn Answer.rules_out(self, fault: Fault) -> Bool {
   @seen is some(sign) and sign != sign_of(@test, fault)
 }
 
-pub type Inquiry { pub readonly answers: List<Answer> }
+// `put_aside` has the answers that stood when the repair was recorded.
+pub type Repair { pub readonly fault: Fault, pub readonly put_aside: List<Answer> }
+  // They may come back, so no test has two answers here either.
+  // allow(slow-guard): There are nine tests, so any tenth answer fails this at once.
+  claim every later in 0..@put_aside.size {
+    every earlier in 0..later { @put_aside[earlier].test != @put_aside[later].test }
+  }
+
+pub Repair is Json
+
+// `answers` has only those since the last repair. The oldest repair comes first.
+pub type Inquiry { pub readonly answers: List<Answer>, pub readonly repairs: List<Repair> = [] }
   // No test has two answers.
   // allow(slow-guard): There are nine tests, so any tenth answer fails this at once.
   claim every later in 0..@answers.size {
@@ -26,7 +37,7 @@ pub Inquiry is Json
 pub fn Inquiry.new() -> Inquiry {
   claim every fault: Fault { result.is_in_play(fault) }
 
-  Inquiry { answers: [] }
+  Inquiry { answers: [], repairs: [] }
 }
 
 pub fn Inquiry.has_answered(self, test: Test) -> Bool {
@@ -40,7 +51,7 @@ pub fn Inquiry.is_in_play(self, fault: Fault) -> Bool {
 }
 
 pub fn Inquiry.suspects(self) -> List<Fault> {
-  // A fault stays in play exactly as long as it fits every answer given.
+  // A fault stays in play exactly as long as it fits every answer since the last repair.
   claim every fault: Fault {
     result.has(fault) == (every answer in @answers {
       answer.seen is none or answer.seen == sign_of(answer.test, fault)
@@ -60,6 +71,8 @@ pub fn Inquiry.give(edit self, answer: Answer) {
   } else {
     @answers == old @answers + [answer]
   }
+
+  claim @repairs == old @repairs
 
   // Answering that you can't tell rules nothing out.
   claim if answer.seen is none {
@@ -88,6 +101,7 @@ fn Inquiry.fits_all_but(self, test: Test, fault: Fault) -> Bool {
 
 pub fn Inquiry.take_back(edit self, test: Test) {
   claim @answers == (old @answers).filter(answer => answer.test != test)
+  claim @repairs == old @repairs
 
   // Taking back an answer restores just the suspects that it removed.
   claim every fault: Fault {
@@ -96,6 +110,31 @@ pub fn Inquiry.take_back(edit self, test: Test) {
   }
 
   @answers.retain(answer => answer.test != test)
+}
+
+// The answers so far were about him before the repair, so they're put aside.
+pub fn Inquiry.record_repair(edit self, mended: Fault) {
+  claim @answers.is_empty() and (every fault: Fault { @suspects().has(fault) })
+  claim @repairs.size == old @repairs.size + 1 and @repairs[..@repairs.size - 1] == old @repairs
+  claim @repairs.last() is some(last) and last.fault == mended and last.put_aside == old @answers
+
+  put_aside = replace(edit @answers, [])
+  @repairs.push(Repair { fault: mended, put_aside })
+}
+
+pub fn Inquiry.can_take_back_repair(self) -> Bool {
+  @answers.is_empty() and not @repairs.is_empty()
+}
+
+// It does nothing once an answer follows the last repair.
+pub fn Inquiry.take_back_repair(edit self) {
+  claim if (old @answers).is_empty() and (old @repairs).last() is some(last) {
+    @answers == last.put_aside and @repairs + [last] == old @repairs
+  } else {
+    self == old self
+  }
+
+  if @can_take_back_repair() and @repairs.pop() is some(last) { @answers = last.put_aside }
 }
 
 fn given_and_taken_back(before: Inquiry, answer: Answer) -> Inquiry {

@@ -48,3 +48,39 @@ test "a saved answer is read back exactly if its test offers its sign" {
     expect json.try_decode<Inquiry>(saved) is none
   }
 }
+
+test "a repair puts the answers aside, and taking it back brings them back in order" {
+  before = answered([(:left_step, none), (:hang, :foot_drags)])
+  var inquiry = copy before
+  inquiry.record_repair(:left_knee_slack)
+  expect inquiry.answers.is_empty() and inquiry.suspects() == Fault.all
+
+  inquiry.take_back_repair()
+  expect inquiry == before
+}
+
+test "only the last repair is taken back, and only while no answer follows it" {
+  var inquiry = answered([(:hang, :foot_drags)])
+  inquiry.record_repair(:left_knee_snapped)
+  inquiry.give(Answer { test: :left_step, seen: :left_little })
+  before = inquiry
+  inquiry.record_repair(:left_knee_slack)
+  for _ in 0..2 {
+    inquiry.take_back_repair()
+    expect inquiry == before
+  }
+}
+
+test "a saved repair is read back only if its fault and its answers can be trusted" {
+  saved = `{"answers":[],"repairs":[{"fault":"head_slack","put_aside":[{"test":"hang"}]}]}`
+  var inquiry = answered([(:hang, none)])
+  inquiry.record_repair(:head_slack)
+  expect json.try_decode<Inquiry>(saved) == inquiry
+
+  (good, bad) = each(
+    ("head_slack", "nose_slack"),
+    (`{"test":"hang"}`, `{"test":"hang"},{"test":"hang"}`),
+    (`{"test":"hang"}`, `{"test":"hang","seen":"nods"}`),
+  )
+  expect json.try_decode<Inquiry>(saved.replace(good, bad)) is none
+}

@@ -1,4 +1,5 @@
 // The king's stringing plan, and all that can go wrong with it. Left and right are always his own.
+import json { Json }
 
 // The head and back strings share his weight, so he stays up if either one goes.
 pub table String | label: Str   | route: Str {
@@ -28,6 +29,8 @@ pub table Fault      | trouble: Trouble | strings: [String]         | title: Str
   right_knee_snapped | :snapped         | [:right_knee]             | "Right knee string snapped"
   knees_crossed      | :crossed         | [:left_knee, :right_knee] | "Knee strings crossed"
 }
+
+pub Fault is Json
 
 // Any string can go slack, and any can snap.
 claim every string: String {
