@@ -6,11 +6,12 @@ import ./history { History }
 import ./keyboard
 import ./lamps { Lamps, Pips }
 import ./preferences
+import ./repair_note
 import ./request
 import ./session
 import ./switches { Switches }
 
-// These cover every handler, including any that's added later. The answers are only ever replaced
+// These cover every handler, including any that's added later. The inquiry is only ever replaced
 // by the outcome of a request.
 claim never uses Storage.set except [session.move_to, preferences.save]
 
@@ -20,8 +21,13 @@ claim before session.move_to(changed) {
   any request.outcome(was, _) returned made { was == session.current and made == changed }
 }
 
-// The lamps, their cards, the drawing and the switches leave the answers alone.
-claim never uses session.carry_out except [desk.Desk, history.History, keyboard.press]
+// The lamps, the drawing and the switches leave it alone, and so does all of a card but its note.
+claim never uses session.carry_out except [
+  desk.Desk,
+  history.History,
+  keyboard.press,
+  repair_note.record,
+]
 
 // Undo needs its button to be pressed, and brings back just what starting over cleared.
 claim before request.outcome(_, asked) {

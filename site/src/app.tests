@@ -76,7 +76,7 @@ test "a screen reader hears every word that's on a button with a label of its ow
   expect faces.has("Take back restores 3") and faces.has("snapped")
   for face in faces {
     for word in face.words() {
-      expect tab.texts(css("button[aria-label]:not([aria-label*='{word}'])", text: face)) == []
+      expect tab.texts(css("button[aria-label]:not([aria-label*=\"{word}\"])", text: face)) == []
     }
   }
 }

@@ -4,20 +4,6 @@
 .detail { color: var(--amber-soft) }
 .detail.asks { color: var(--amber); font: italic 1.3rem/1.2 var(--font-heading) }
 
-.repair { display: grid; gap: 0.6rem; padding: 0; list-style: none; counter-reset: step }
-.repair li { display: flex; gap: 0.75rem; margin: 0; line-height: 1.45; counter-increment: step }
-
-.repair li::before {
-  content: counter(step);
-  flex: none;
-  width: 1.45rem;
-  height: 1.45rem;
-  border: 1px solid var(--amber-spent);
-  border-radius: 50%;
-  font: 0.75rem/1.35rem var(--font-legend);
-  text-align: center;
-}
-
 .retries { display: flex; flex-wrap: wrap; gap: 0.5rem }
 .retries button { min-height: 2.75rem; border-color: var(--amber-edge) }
 

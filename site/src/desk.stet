@@ -2,7 +2,7 @@
 import ./key
 import ./question { Question }
 import ./repair_check { RepairCheck }
-import ./repairs
+import ./repair_note { RepairNote }
 import ./rig { Fault }
 import ./session
 import ./verdict
@@ -92,7 +92,7 @@ pub view Desk() {
   match session.stage {
     :found(fault) => {
       if @precaution is not none { <h3 class="legend">"If that shows the fault:"</h3> }
-      <RepairNote fault={fault}/>
+      <RepairNote fault={fault} has_key={true}/>
     }
     :tied(faults) => <Tie faults={faults}/>
     :asking(_) | :all_clear | :no_fit => {}
@@ -103,12 +103,6 @@ pub view Desk() {
   if session.stage is :found(_) | :tied(_) {
     <p>"The key finds one fault at a time. Start over after the repair, in case he has another."</p>
   }
-}
-
-pub view RepairNote(fault: Fault) {
-  <ol class="repair" aria-label="Repair">
-    for step in repairs.steps(fault) { <li>{step}</li> }
-  </ol>
 }
 
 view Tie(faults: [Fault]) {

@@ -2,8 +2,8 @@
 import icons { Icon }
 import widgets/dialog
 import ./demonstration { Demonstration }
-import ./desk { RepairNote }
 import ./key { Test, sign_of, sound_sign }
+import ./repair_note { RepairNote }
 import ./rig { Fault }
 import ./session
 
@@ -37,7 +37,7 @@ pub view FaultCard(fault: Fault, on.close) {
           </p>
         }
         <h3 class="legend">"Repair"</h3>
-        <RepairNote fault={fault}/>
+        <RepairNote fault={fault} on.recorded={on.close()}/>
       </div>
     </div>
   </dialog.Dialog>

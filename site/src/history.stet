@@ -7,7 +7,7 @@ pub view History() {
   <div class="history" tabindex="-1">
     <div class="heading">
       <h3 class="legend">"Your answers"</h3>
-      if not session.current.answers.is_empty() {
+      if not session.current.is_fresh() {
         <button class="ghost" on.click={session.carry_out(:start_over)}>
           <Icon name={icons.rotate_ccw}/>
           "Start over"

@@ -1,6 +1,6 @@
 import test_tabs { css, open_tab, wait }
 import ./rig { Fault }
-import ./steps { lit_lamps, press_each, prompt, take_back, tally }
+import ./steps { lamp, lit_lamps, mended, press_each, prompt, take_back, tally }
 
 with test_tabs
 
@@ -77,4 +77,21 @@ test "Undo isn't there for the second half of a double tap on Start over" {
   expect not tab.is_visible("Undo")
   wait(1ms)
   expect tab.is_visible("Undo")
+}
+
+test "starting over clears a repair that no answer follows, and Undo brings it back" {
+  tab = open_tab("/")
+  expect not tab.is_visible("Start over")
+  press_each(tab, [lamp(:head_slack), mended(:head_slack), "Start over"])
+  expect steps.recorded(tab) == [] and tab.is_visible("Answers and repairs cleared")
+  press_each(tab, ["Undo"])
+  expect steps.recorded(tab) == [:head_slack]
+}
+
+test "the offer to undo goes once a repair is recorded" {
+  tab = open_tab("/")
+  press_each(tab, ["One foot drags", "Start over"])
+  expect tab.is_visible("Undo")
+  press_each(tab, [lamp(:head_slack), mended(:head_slack)])
+  expect not tab.is_visible("Undo")
 }

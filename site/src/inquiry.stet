@@ -40,6 +40,12 @@ pub fn Inquiry.new() -> Inquiry {
   Inquiry { answers: [], repairs: [] }
 }
 
+pub fn Inquiry.is_fresh(self) -> Bool {
+  claim result == (self == Inquiry())
+
+  @answers.is_empty() and @repairs.is_empty()
+}
+
 pub fn Inquiry.has_answered(self, test: Test) -> Bool {
   claim result == (any answer in @answers { answer.test == test })
 

@@ -6,6 +6,7 @@ import ./inquiry { Answer }
 import ./key { Test }
 import ./request { Request }
 import ./session
+import ./verdict { Stage }
 
 var listener = shortcuts.Listener()
 
@@ -16,12 +17,13 @@ spec fn is_key_for(answer: Answer, keys: Str) -> Bool {
   }
 }
 
-fn commands(open_test: Test?) -> List<Command<Request>> {
+fn commands(stage: Stage, open_test: Test?) -> List<Command<Request>> {
   // A key asks only for what's printed beside it.
   claim every command in result {
     match command.id {
       :give(answer) => open_test == answer.test and is_key_for(answer, command.keys)
       :take_back_last => command.keys == "backspace"
+      :record_repair(fault) => stage == :found(fault) and command.keys == "m"
       :start_over => command.keys == "s"
       :take_back(_) | :undo(_) => false
     }
@@ -31,6 +33,10 @@ fn commands(open_test: Test?) -> List<Command<Request>> {
     Command { id: Request.take_back_last, label: "Take back", keys: "backspace" },
     Command { id: Request.start_over, label: "Start over", keys: "s" },
   ]
+  if stage is :found(fault) {
+    offered.push(Command { id: :record_repair(fault), label: "I've mended this", keys: "m" })
+  }
+
   test = open_test else return offered
   for index, sign in test.signs {
     // allow(slow-guard): A test has four signs at most.
@@ -48,6 +54,6 @@ fn commands(open_test: Test?) -> List<Command<Request>> {
 pub fn press(event: KeyEvent) {
   // A key that's held down would go on to answer tests that haven't been done.
   if event.repeat { return }
-  offered = commands(session.open_test)
+  offered = commands(session.stage, session.open_test)
   if @listener.press(event, offered) is some(asked) { session.carry_out(asked) }
 }

@@ -1,5 +1,6 @@
 import test_tabs { BrowserTab, css, open_tab, wait }
 import ./steps { prompt }
+import ./rig
 
 with test_tabs
 
@@ -51,4 +52,28 @@ test "the keys don't answer from behind a fault's card" {
   tab.click("Head string slack: in play")
   press_keys(tab, ["1", "escape"])
   expect prompt(tab)[0] == "Test 1 · Level hang"
+}
+
+test "M records the fault of a verdict that names just one, even with the warning" {
+  (keys, fault) = each(("3/4", rig.Fault.left_knee_snapped), ("4/1/1", rig.Fault.hands_crossed))
+  tab = open_tab("/")
+  press_keys(tab, keys.split('/').list())
+  expect tab.texts(css(".mended kbd")) == ["M"]
+  press_keys(tab, ["m", "m"])
+  expect steps.recorded(tab) == [fault]
+}
+
+test "M does nothing at a test, a tie, the all clear or no match" {
+  tab = open_tab("/")
+  press_keys(tab, each("3", "4/2", "4/1/1/1", "3/3").split('/').list())
+  press_keys(tab, ["m"])
+  expect steps.recorded(tab) == [] and tab.count(css(".mended kbd")) == 0
+}
+
+test "M doesn't record the verdict's fault from behind another's card" {
+  tab = open_tab("/")
+  press_keys(tab, ["3", "4"])
+  tab.click(steps.lamp(:head_slack))
+  press_keys(tab, ["m"])
+  expect steps.recorded(tab) == [] and tab.count(css("dialog kbd")) == 0
 }

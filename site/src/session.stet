@@ -8,7 +8,7 @@ import ./verdict
 // A change puts new buttons under the finger, which the second half of a double tap mustn't press.
 pub const settle_time = 350ms
 
-// The answers outlast a reload, but not their tab, so that another night starts afresh.
+// The inquiry outlasts a reload, but not its tab, so that another night starts afresh.
 live saved = storage.slot("inquiry", Inquiry(), area: :session)
 
 pub live current = @saved.value
@@ -16,14 +16,16 @@ pub live suspects = @current.suspects()
 pub live stage = verdict.stage_of(@current)
 pub live open_test = verdict.open_test(@current)
 
-pub fn carry_out(asked: Request) {
+// Returns false if nothing changed.
+pub fn carry_out(asked: Request) -> ignorable Bool {
   before = @current
   changed = outcome(before, asked)
-  if move_to.running or changed == before { return }
+  if move_to.running or changed == before { return false }
   move_to(changed)
 
   // An offer to undo ends once a new inquiry has begun.
   if asked is :start_over { offer_undo(before) } else { offer_undo.stop() }
+  true
 }
 
 action move_to(changed: Inquiry) {
@@ -37,7 +39,8 @@ action offer_undo(abandoned: Inquiry) {
   restart if running
 
   await sleep(settle_time)
-  if await toasts.show_with_button("Answers cleared", "Undo") {
+  cleared = if abandoned.repairs.is_empty() { "Answers" } else { "Answers and repairs" }
+  if await toasts.show_with_button("{cleared} cleared", "Undo") {
     move_to(outcome(@current, :undo(abandoned)))
   }
 }

@@ -1,5 +1,7 @@
 // What the page tests do and read.
+import json
 import test_tabs { BrowserTab, css, wait }
+import ./inquiry { Inquiry }
 import ./key { Test }
 import ./rig { Fault }
 import ./session
@@ -15,6 +17,19 @@ pub fn press_each(tab: BrowserTab, labels: [Str]) {
 // The button that takes back a test's answer, however many suspects that restores.
 pub fn take_back(test: Test) -> Text {
   css("button[aria-label^='Take back {test.title.lower_ascii()},']")
+}
+
+// A fault's lamp, whether or not it's lit.
+pub fn lamp(fault: Fault) -> Text { css(".lamp[aria-label^='{fault.title}']") }
+
+// The button at the end of a fault's note.
+pub fn mended(fault: Fault) -> Text { "I've mended this: {fault.title}" }
+
+// The faults whose repairs have been saved.
+pub fn recorded(tab: BrowserTab) -> List<Fault> {
+  saved = tab.stored(:session, "inquiry") else return []
+  inquiry = json.try_decode<Inquiry>(saved) else panic("{saved} can't be read")
+  inquiry.repairs.map(repair => repair.fault)
 }
 
 pub fn lit_lamps(tab: BrowserTab) -> List<Fault> {

@@ -1,0 +1,53 @@
+import test_tabs { css, open_tab, wait }
+import ./steps { lamp, mended, press_each, recorded, tally }
+
+with test_tabs
+
+test "a verdict's note records its fault, and puts the answers aside" {
+  tab = open_tab("/")
+  press_each(tab, ["One foot drags", "Neither one"])
+  expect tab.texts(css(".repair > :last-child button")) == ["I've mended this"]
+
+  press_each(tab, [mended(:left_knee_snapped)])
+  expect recorded(tab) == [:left_knee_snapped]
+  expect tally(tab) == "14 of 14 in play" and tab.count(css(".said")) == 0
+  expect tab.count(css("figure [data-glow=full]")) == 6
+  tab.click(lamp(:head_slack))
+  expect tab.texts(css(".standing")) == ["Still in play"]
+}
+
+test "each note of a tie records just its own fault" {
+  fault = each(Fault.back_slack, Fault.back_snapped)
+  tab = open_tab("/")
+  press_each(tab, ["Nothing, he hangs true", "He sinks, with no nod", mended(fault)])
+  expect recorded(tab) == [fault]
+}
+
+test "any lamp's card records its fault and closes, whether or not the lamp is lit" {
+  fault = each(Fault.all)
+  tab = open_tab("/")
+  tab.set_frame_rate(1)
+  press_each(tab, ["One foot drags", lamp(fault), mended(fault)])
+  expect recorded(tab) == [fault] and tab.count(css("dialog")) == 0
+}
+
+test "a card stays open if its press came too soon to be recorded" {
+  tab = open_tab("/")
+  for target in ["One foot drags", lamp(:head_slack), mended(:head_slack)] { tab.click(target) }
+  expect recorded(tab) == [] and tab.count(css("dialog")) == 1
+}
+
+test "a double tap records one repair, and presses nothing else" {
+  tab = open_tab("/")
+  press_each(tab, ["One foot drags", each("Neither one", lamp(:left_knee_snapped))])
+  tab.double_click(mended(:left_knee_snapped))
+  wait(session.settle_time)
+  expect recorded(tab) == [:left_knee_snapped] and tab.count(css(".said, dialog")) == 0
+}
+
+test "a repair outlasts a reload, but a new tab has none" {
+  tab = open_tab("/")
+  press_each(tab, [lamp(:head_slack), mended(:head_slack)])
+  tab.reload()
+  expect recorded(tab) == [:head_slack] and recorded(open_tab("/")) == []
+}
