@@ -1,7 +1,6 @@
 // The part of the panel that speaks: it asks the next test, or says what was found.
 import ./key
 import ./question { Question }
-import ./repair_check { RepairCheck }
 import ./repair_note { RepairNote }
 import ./rig { Fault }
 import ./session
@@ -21,6 +20,11 @@ claim number_words.size > Fault.all.size
 data Prompt { legend: Text, heading: Text, detail: Text }
 
 live prompt = match session.stage {
+  :checking(test) => Prompt {
+    legend: "Before he goes back on",
+    heading: key.instruction(test),
+    detail: key.question(test),
+  }
   :asking(test) => Prompt {
     legend: "Test {session.current.answers.size + 1} · {test.title}",
     heading: key.instruction(test),
@@ -75,7 +79,7 @@ pub view Desk() {
     <div class="prompt">
       <p class="legend">{@prompt.legend}</p>
       <h2>{@prompt.heading}</h2>
-      <p class="detail" class.asks={session.stage is :asking(_)}>{@prompt.detail}</p>
+      <p class="detail" class.asks={session.stage is :checking(_) | :asking(_)}>{@prompt.detail}</p>
     </div>
     if @precaution is some(precaution) {
       <div class="confirmation">
@@ -95,13 +99,10 @@ pub view Desk() {
       <RepairNote fault={fault} has_key={true}/>
     }
     :tied(faults) => <Tie faults={faults}/>
-    :asking(_) | :all_clear | :no_fit => {}
-  }
-  if verdict.repair_test(session.current) is some(test) {
-    <RepairCheck test={test} suspects={session.suspects}/>
+    :checking(_) | :asking(_) | :all_clear | :no_fit => {}
   }
   if session.stage is :found(_) | :tied(_) {
-    <p>"The key finds one fault at a time. Start over after the repair, in case he has another."</p>
+    <p>"The key finds one fault at a time. Record the repair, in case he has another."</p>
   }
 }
 

@@ -1,7 +1,7 @@
 import json
 import test_tabs { css, open_tab }
 import ./inquiry { Answer, Inquiry }
-import ./steps { lit_lamps, press_each }
+import ./steps { lit_lamps, mended, press_each }
 
 with test_tabs
 
@@ -30,14 +30,28 @@ test "a string that seems snapped is felt before it's cut, in case it's whole an
   ]
 }
 
-test "a repair comes with a test of whether it has worked" {
+test "a repair is followed by a test of whether it has worked" {
   tab = open_tab("/")
   press_each(tab, ["One hand hangs low", "His left, all the way", "Neither one"])
-  expect tab.texts(css(".repair-check p")) == [
-    "Rock the hand bar, raising the end on his right. Which hand lifts?",
-    "Still wrong: Neither one",
-    "Mended: His right, all the way",
+  expect not tab.is_visible("Before he goes back on") and tab.count(css(".thumbnail")) == 0
+
+  press_each(tab, [mended(:right_hand_snapped)])
+  expect steps.prompt(tab) == [
+    "Before he goes back on",
+    "Rock the hand bar, raising the end on his right.",
+    "Which hand lifts?",
   ]
+  expect tab.texts(css(".answers button > span")) == [
+    "His right, all the way",
+    "His right, only a little",
+    "His left, all the way",
+    "Neither one",
+    "I can't tell",
+  ]
+  expect tab.attribute(css("figure .arrow"), "data-arrow") == "right_hand"
+
+  tab.press("4")
+  expect steps.prompt(tab)[..2] == ["Fault found", "Right hand string snapped"]
 }
 
 test "two faults that no test separates are both shown, each with its repair" {
@@ -51,38 +65,36 @@ test "two faults that no test separates are both shown, each with its repair" {
   expect tab.count(css(".retries button")) == 0
 }
 
-test "the back string's two notes are followed by one check" {
+test "the back string's two notes lead to the same check" {
   tab = open_tab("/")
   press_each(tab, ["Nothing, he hangs true", "He sinks, with no nod"])
   snapped = tab.texts(css("details:last-child li"))
   expect snapped[0].starts_with("Feel up the string from the eye between his shoulders.")
   expect not snapped.join(" ").contains("cross")
-  expect tab.texts(css(".repair-check h3")) == ["Before he goes back on"]
-  expect tab.texts(css(".tie + .repair-check p")) == [
-    "Tip the nose of the control down. Does he nod?",
-    "Still wrong: He sinks, with no nod",
-    "Mended: He nods",
-  ]
+
+  press_each(tab, [mended(each(Fault.back_slack, Fault.back_snapped))])
+  expect steps.prompt(tab)
+    == ["Before he goes back on", "Tip the nose of the control down.", "Does he nod?"]
 }
 
-test "a tie's check counts what either fault would show as still wrong" {
+test "a check is asked even if its test was unclear before the repair" {
   tab = open_tab("/")
   press_each(tab, ["His head droops", "I can't tell"])
   expect tab.texts(css("summary")) == ["Head string slack", "Head string snapped"]
   expect tab.texts(css(".retries button")) == ["Retry look up"]
-  expect tab.texts(css(".repair-check p")) == [
-    "Tip the nose of the control up. How far does his chin lift?",
-    "Still wrong: Only as far as level",
-    "Still wrong: It stays on his chest",
-    "Mended: He looks right up",
-  ]
+
+  press_each(tab, [mended(each(Fault.head_slack, Fault.head_snapped))])
+  expect steps.prompt(tab)[..2] == ["Before he goes back on", "Tip the nose of the control up."]
 }
 
-test "a tie between two strings has no check" {
+test "in a tie between two strings, the check is for the one that was mended" {
   tab = open_tab("/")
   press_each(tab, ["One foot drags", "I can't tell", "I can't tell", "I can't tell"])
   expect steps.prompt(tab)[1] == "It's one of these four"
-  expect tab.count(css(".repair-check")) == 0
+
+  press_each(tab, [css("summary", text: "Right knee string slack"), mended(:right_knee_slack)])
+  expect steps.prompt(tab)[..2]
+    == ["Before he goes back on", "Rock the leg bar, raising the end on his right."]
 }
 
 test "a tie offers a retry of just the unclear tests that would break it" {
@@ -187,7 +199,7 @@ test "a tie that has never shown itself has the warning too" {
   expect steps.prompt(tab)[1] == "His strings seem sound"
 }
 
-test "a check waits while a confirming test is open, for a tie as for a single fault" {
+test "a check takes the place of an open confirming test, for a tie as for a single fault" {
   (answers, retry) = each(
     ("I can't tell/His left, all the way/His left, all the way", "Retry nod"),
     ("He nods/His left, all the way/I can't tell/I can't tell", "Retry left wave"),
@@ -196,9 +208,10 @@ test "a check waits while a confirming test is open, for a tie as for a single f
   tab.set_frame_rate(1)
   press_each(tab, ["Nothing, he hangs true"])
   press_each(tab, answers.split('/').list())
-  expect tab.count(css(".repair-check")) == 1
   press_each(tab, [retry])
-  expect tab.is_visible(warning) and tab.count(css(".repair-check")) == 0
+  expect tab.is_visible(warning) and not tab.is_visible("Before he goes back on")
+  press_each(tab, [mended(lit_lamps(tab)[0])])
+  expect not tab.is_visible(warning) and tab.is_visible("Before he goes back on")
 }
 
 test "on a phone, the warning on the back string's tie is in sight" {
@@ -248,7 +261,7 @@ test "nobody is told how to mend a sound king before they've seen or heard the w
   }
 }
 
-test "just the verdicts that name a fault or a tie say to start over after the repair, and only once" {
+test "just the verdicts that name a fault or a tie say to record the repair, and only once" {
   (answers, legend, times) = each(
     ("One foot drags/Neither one", "Fault found", 1),
     ("Nothing, he hangs true/He nods/His left, all the way", "Fault found", 1),

@@ -119,15 +119,6 @@ claim every fault: Fault {
   Test.all.any(test => sign_of(test, fault) != sound_sign(test))
 }
 
-// All that a test could show, if he has one of these faults.
-pub fn signs_of(test: Test, faults: [Fault]) -> List<Sign> {
-  claim every sign: Sign {
-    result.has(sign) == (any fault in faults { sign_of(test, fault) == sign })
-  }
-
-  test.signs.filter(sign => faults.any(fault => sign_of(test, fault) == sign))
-}
-
 pub fn look_alike(a: Fault, b: Fault) -> Bool {
   Test.all.all(test => sign_of(test, a) == sign_of(test, b))
 }

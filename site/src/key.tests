@@ -74,3 +74,9 @@ test report {
   :look_up, :head_slack            => "Only as far as level"
   :look_up, :head_snapped          => "It stays on his chest"
 }
+
+// Each repair is checked by the test that moves just that string, or the left of a crossed pair.
+expect Fault.all.map(telltale) == [
+  :look_up, :look_up, :nod, :nod, :left_wave, :left_wave, :right_wave, :right_wave, :left_wave,
+  :left_step, :left_step, :right_step, :right_step, :left_step,
+]

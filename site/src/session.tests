@@ -170,10 +170,6 @@ fn Model.expect_verdict(self, tab: BrowserTab) {
   expect tab.is_visible("Nothing has looked wrong yet. To be sure:")
     == (looks_sound and names_faults)
   expect steps.second_fault_warnings(tab) == if names_faults { 1 } else { 0 }
-
-  is_one_string = titles is [first, second] and first.replace("slack", "snapped") == second
-  has_check = (titles.size == 1 or is_one_string) and asked_test(tab) is none
-  expect tab.count(css(".repair-check")) == if has_check { 1 } else { 0 }
 }
 
 test "after any presses and keys, the page agrees with a plain list of answers" (moves: Moves) {

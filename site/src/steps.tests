@@ -43,7 +43,7 @@ pub fn tally(tab: BrowserTab) -> Text { tab.texts(css(".tally")).join("") }
 
 // How many times the page warns of a second fault.
 pub fn second_fault_warnings(tab: BrowserTab) -> Int {
-  words = "The key finds one fault at a time. Start over after the repair, in case he has another."
+  words = "The key finds one fault at a time. Record the repair, in case he has another."
   tab.texts(css("p")).count(line => line == words)
 }
 

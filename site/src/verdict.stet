@@ -4,7 +4,13 @@ import ./inquiry { Inquiry }
 import ./key { Test, sign_of, sound_sign }
 import ./rig { Fault }
 
-pub type Stage = asking(Test) | found(Fault) | tied(List<Fault>) | all_clear | no_fit
+pub type Stage =
+  | checking(Test)
+  | asking(Test)
+  | found(Fault)
+  | tied(List<Fault>)
+  | all_clear
+  | no_fit
 
 // Every answer is one that could be given about a king with nothing wrong.
 spec fn looks_sound(inquiry: Inquiry) -> Bool {
@@ -13,10 +19,40 @@ spec fn looks_sound(inquiry: Inquiry) -> Bool {
   }
 }
 
+// The test that shows whether the last repair has worked, for as long as it has no answer.
+fn due_check(inquiry: Inquiry) -> Test? {
+  claim every test: Test {
+    (result == test)
+      == (inquiry.repairs.last() is some(repair)
+        and test == key.telltale(repair.fault)
+        and not inquiry.has_answered(test))
+  }
+
+  // The harm to avoid is passing a king who still has the fault, or a new one on the same string.
+  claim if result is some(test) and inquiry.repairs.last() is some(repair) {
+    every botched: Fault {
+      if repair.fault.strings.all(string => botched.strings.has(string)) {
+        sign_of(test, botched) != sound_sign(test)
+      }
+    }
+  }
+
+  proof key.a_telltale_shows_a_botched_repair()
+  repair = try inquiry.repairs.last()
+  test = key.telltale(repair.fault)
+  if inquiry.has_answered(test) { none } else { test }
+}
+
 pub fn stage_of(inquiry: Inquiry) -> Stage {
-  claim (result is :all_clear) == (inquiry.suspects().is_empty() and looks_sound(inquiry))
-  claim (result is :no_fit) == (inquiry.suspects().is_empty() and not looks_sound(inquiry))
-  claim (result is :found(_)) == (inquiry.suspects().size == 1)
+  // No verdict comes ahead of a check, whatever other answers stand.
+  claim every test: Test { (result == :checking(test)) == (due_check(inquiry) == test) }
+
+  spec is_checked = due_check(inquiry) is none
+  claim (result is :all_clear)
+    == (is_checked and inquiry.suspects().is_empty() and looks_sound(inquiry))
+  claim (result is :no_fit)
+    == (is_checked and inquiry.suspects().is_empty() and not looks_sound(inquiry))
+  claim (result is :found(_)) == (is_checked and inquiry.suspects().size == 1)
   claim if result is :found(fault) { inquiry.suspects() == [fault] }
 
   claim if result is :asking(test) { next_test(inquiry) == test }
@@ -27,6 +63,7 @@ pub fn stage_of(inquiry: Inquiry) -> Stage {
       and (every test: Test { inquiry.has_answered(test) or not separates(test, faults) })
   }
 
+  if due_check(inquiry) is some(test) { return :checking(test) }
   suspects = inquiry.suspects()
   match suspects {
     [] => if has_seen_trouble(inquiry) { :no_fit } else { :all_clear }
@@ -52,7 +89,7 @@ pub proof fn right_answers_get_the_right_verdict(inquiry: Inquiry, real: Fault) 
   }
 
   claim match stage_of(inquiry) {
-    :asking(_) => true
+    :checking(_) | :asking(_) => true
     :found(fault) => fault == real
     :tied(faults) => faults.has(real)
     :all_clear | :no_fit => false
@@ -143,49 +180,13 @@ pub fn confirming_retries(inquiry: Inquiry) -> List<Test> {
 // The test that can be answered now.
 pub fn open_test(inquiry: Inquiry) -> Test? {
   claim if result is some(test) { not inquiry.has_answered(test) }
-  claim result
-    == if stage_of(inquiry) is :asking(_) { next_test(inquiry) } else { confirming_test(inquiry) }
-
-  if stage_of(inquiry) is :asking(test) { test } else { confirming_test(inquiry) }
-}
-
-spec fn are_slack_and_snapped_of_one_string(faults: [Fault]) -> Bool {
-  faults.size == 2
-    and (any slack in faults {
-      any snapped in faults {
-        slack.trouble == :slack and snapped.trouble == :snapped and slack.strings == snapped.strings
-      }
-    })
-}
-
-// The test that shows whether the repair has worked, before he goes back on.
-pub fn repair_test(inquiry: Inquiry) -> Test? {
-  claim (result is not none)
-    == (open_test(inquiry) is none and match stage_of(inquiry) {
-      :found(_) => true
-      :tied(faults) => are_slack_and_snapped_of_one_string(faults)
-      :asking(_) | :all_clear | :no_fit => false
-    })
-
-  // The harm to avoid is passing a king who still has the fault, or a new one on the same string.
-  claim if result is some(test) { shows_every_suspect(test, inquiry) }
-  claim if result is some(test) {
-    every mended in inquiry.suspects() {
-      every botched: Fault {
-        if mended.strings.all(string => botched.strings.has(string)) {
-          sign_of(test, botched) != sound_sign(test)
-        }
-      }
-    }
+  claim result == match stage_of(inquiry) {
+    :checking(_) => due_check(inquiry)
+    :asking(_) => next_test(inquiry)
+    else => confirming_test(inquiry)
   }
 
-  proof key.a_telltale_shows_a_botched_repair()
-  if open_test(inquiry) is not none { return none }
-  match stage_of(inquiry) {
-    :found(fault) => key.telltale(fault)
-    :tied([a, b]) if a.strings == b.strings and a.trouble != b.trouble => key.telltale(a)
-    else => none
-  }
+  if stage_of(inquiry) is :checking(test) | :asking(test) { test } else { confirming_test(inquiry) }
 }
 
 // A tie with nothing to retry says "No test can separate them", and that's true of all nine.

@@ -40,3 +40,12 @@ test "whichever tests are unclear at first, retrying them ends in the right verd
     expect stage_of(inquiry) == right_verdict(real) and not is_unconfirmed(inquiry)
   }
 }
+
+test "a check that's taken back is open again, even if the other answers clear every fault" {
+  var inquiry = Inquiry()
+  inquiry.record_repair(:head_slack)
+  while open_test(inquiry) is some(test) { inquiry.give(Answer { test, seen: sound_sign(test) }) }
+  inquiry.take_back(:look_up)
+  expect inquiry.suspects().is_empty()
+  expect stage_of(inquiry) == :checking(:look_up) and open_test(inquiry) == :look_up
+}
