@@ -44,8 +44,8 @@ live prompt = match session.stage {
       "Only a test where you couldn't tell would narrow it down."
     },
   }
-  :all_clear => Prompt {
-    legend: "All clear",
+  :all_clear | :ready => Prompt {
+    legend: if session.stage is :ready { "Ready to go on" } else { "All clear" },
     heading: "His strings seem sound",
     detail: "Every fault is cleared. If he still moves badly, look for a stiff joint or a caught costume.",
   }
@@ -99,7 +99,7 @@ pub view Desk() {
       <RepairNote fault={fault} has_key={true}/>
     }
     :tied(faults) => <Tie faults={faults}/>
-    :checking(_) | :asking(_) | :all_clear | :no_fit => {}
+    :checking(_) | :asking(_) | :all_clear | :ready | :no_fit => {}
   }
   if session.stage is :found(_) | :tied(_) {
     <p>"The key finds one fault at a time. Record the repair, in case he has another."</p>

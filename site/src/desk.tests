@@ -214,6 +214,29 @@ test "a check takes the place of an open confirming test, for a tie as for a sin
   expect not tab.is_visible(warning) and tab.is_visible("Before he goes back on")
 }
 
+test "after a repair, a confirming test is an ordinary one, and leads to Ready to go on" {
+  tab = open_tab("/")
+  press_each(tab, [steps.lamp(:back_slack), mended(:back_slack), "He nods"])
+  press_each(tab, ["Nothing, he hangs true", "His left, all the way"])
+  expect lit_lamps(tab) == [:hands_crossed]
+  expect steps.prompt(tab) == [
+    "Test 4 · Left wave",
+    "Rock the hand bar, raising the end on his left.",
+    "Which hand lifts?",
+  ]
+  expect not tab.is_visible(warning) and tab.count(css(".repair, .flaw")) == 0
+
+  // No verdict names the one suspect, so M has nothing to record.
+  tab.press("m")
+  (seen, legend) = each(
+    ("His left, all the way", "Ready to go on"),
+    ("His right, all the way", "Fault found"),
+    ("Neither one", "No match"),
+  )
+  press_each(tab, [seen])
+  expect steps.prompt(tab)[0] == legend and steps.recorded(tab) == [:back_slack]
+}
+
 test "on a phone, the warning on the back string's tie is in sight" {
   tab = open_tab("/")
   tab.resize(390, 700)

@@ -10,6 +10,7 @@ pub type Stage =
   | found(Fault)
   | tied(List<Fault>)
   | all_clear
+  | ready
   | no_fit
 
 // Every answer is one that could be given about a king with nothing wrong.
@@ -48,38 +49,59 @@ pub fn stage_of(inquiry: Inquiry) -> Stage {
   claim every test: Test { (result == :checking(test)) == (due_check(inquiry) == test) }
 
   spec is_checked = due_check(inquiry) is none
-  claim (result is :all_clear)
-    == (is_checked and inquiry.suspects().is_empty() and looks_sound(inquiry))
-  claim (result is :no_fit)
-    == (is_checked and inquiry.suspects().is_empty() and not looks_sound(inquiry))
-  claim (result is :found(_)) == (is_checked and inquiry.suspects().size == 1)
+  spec is_cleared = is_checked and inquiry.suspects().is_empty()
+  spec is_mended = not inquiry.repairs.is_empty()
+  claim (result is :all_clear) == (is_cleared and looks_sound(inquiry) and not is_mended)
+  claim (result is :ready) == (is_cleared and looks_sound(inquiry) and is_mended)
+  claim (result is :no_fit) == (is_cleared and not looks_sound(inquiry))
+
+  // After a repair, a confirming test is asked as an ordinary one.
+  spec is_confirming = is_mended and looks_sound(inquiry) and revealing_test(inquiry) is not none
+  claim (result is :found(_)) == (is_checked and inquiry.suspects().size == 1 and not is_confirming)
   claim if result is :found(fault) { inquiry.suspects() == [fault] }
 
-  claim if result is :asking(test) { next_test(inquiry) == test }
+  claim if result is :asking(test) {
+    next_test(inquiry) == test
+      or (next_test(inquiry) is none and is_confirming and revealing_test(inquiry) == test)
+  }
 
   // A tie has every suspect in it, and no test that's left could separate them.
   claim if result is :tied(faults) {
     faults == inquiry.suspects()
+      and not is_confirming
       and (every test: Test { inquiry.has_answered(test) or not separates(test, faults) })
   }
 
   if due_check(inquiry) is some(test) { return :checking(test) }
   suspects = inquiry.suspects()
-  match suspects {
-    [] => if has_seen_trouble(inquiry) { :no_fit } else { :all_clear }
-    [fault] => :found(fault)
-    else => if next_test(inquiry) is some(test) { :asking(test) } else { :tied(suspects) }
+  if suspects.is_empty() {
+    if has_seen_trouble(inquiry) { return :no_fit }
+    return if inquiry.repairs.is_empty() { :all_clear } else { :ready }
   }
+
+  if next_test(inquiry) is some(test) { return :asking(test) }
+  seems_mended = not inquiry.repairs.is_empty() and not has_seen_trouble(inquiry)
+  if seems_mended and revealing_test(inquiry) is some(test) { return :asking(test) }
+  if suspects is [fault] { :found(fault) } else { :tied(suspects) }
 }
 
-// The harm to avoid is sending him back on with a fault. Before the all clear, each one has been
-// looked for in a test that would have shown it, and he did what a sound king does.
+// The harm to avoid is sending him back on with a fault. Before either all clear, each one has been
+// looked for since the last repair, in a test that would have shown it, and he did what a sound
+// king does.
 pub proof fn the_all_clear_is_earned(inquiry: Inquiry, fault: Fault) {
-  require stage_of(inquiry) is :all_clear
+  require stage_of(inquiry) is :all_clear | :ready
   claim any answer in inquiry.answers {
     answer.seen == sound_sign(answer.test)
       and sign_of(answer.test, fault) != sound_sign(answer.test)
   }
+}
+
+// Another is accusing a king who's been mended. While he looks sound, a verdict names a fault only
+// once every test that would show it has been tried, and was unclear.
+pub proof fn a_mended_king_is_not_accused_untried(inquiry: Inquiry, fault: Fault, test: Test) {
+  require not inquiry.repairs.is_empty() and looks_sound(inquiry)
+  require stage_of(inquiry) is :found(_) | :tied(_) and inquiry.suspects().has(fault)
+  claim sign_of(test, fault) == sound_sign(test) or was_unclear(test, inquiry)
 }
 
 // Whatever was skipped or taken back, right answers never end in a verdict that misses his fault.
@@ -92,7 +114,7 @@ pub proof fn right_answers_get_the_right_verdict(inquiry: Inquiry, real: Fault) 
     :checking(_) | :asking(_) => true
     :found(fault) => fault == real
     :tied(faults) => faults.has(real)
-    :all_clear | :no_fit => false
+    :all_clear | :ready | :no_fit => false
   }
 }
 
@@ -144,6 +166,19 @@ fn would_confirm(test: Test, inquiry: Inquiry) -> Bool {
   inquiry.suspects().all(fault => sign_of(test, fault) != sound_sign(test))
 }
 
+// The first untried test in which every suspect would show.
+fn revealing_test(inquiry: Inquiry) -> Test? {
+  claim if result is some(test) {
+    not inquiry.has_answered(test) and shows_every_suspect(test, inquiry)
+  } else {
+    every test: Test {
+      inquiry.has_answered(test) or not shows_every_suspect(test, inquiry)
+    }
+  }
+
+  Test.all.first_where(test => not inquiry.has_answered(test) and would_confirm(test, inquiry))
+}
+
 // An untried test in which the unconfirmed suspects would show.
 pub fn confirming_test(inquiry: Inquiry) -> Test? {
   claim if result is some(test) {
@@ -159,7 +194,7 @@ pub fn confirming_test(inquiry: Inquiry) -> Test? {
   }
 
   if not is_unconfirmed(inquiry) { return none }
-  Test.all.first_where(test => not inquiry.has_answered(test) and would_confirm(test, inquiry))
+  revealing_test(inquiry)
 }
 
 // The unclear tests in which they would show, apart from those that a tie already offers.
@@ -198,7 +233,7 @@ pub proof fn a_tie_with_no_retry_is_final(inquiry: Inquiry, test: Test) {
 // The harm to avoid is restringing a sound king. Until he has the all clear, there's always a test
 // to do or to retry.
 pub proof fn a_sound_king_meets_no_dead_end(inquiry: Inquiry) {
-  require looks_sound(inquiry) and stage_of(inquiry) is not :all_clear
+  require looks_sound(inquiry) and stage_of(inquiry) is not :all_clear | :ready
   claim open_test(inquiry) is not none
     or (stage_of(inquiry) is :tied(_) and not worth_retrying(inquiry).is_empty())
     or not confirming_retries(inquiry).is_empty()

@@ -20,24 +20,38 @@ table right_verdict(real: Fault?) -> Stage {
   some(fault)                              => :found(fault)
 }
 
+// Answers rightly to the end, and then retries. Each bit of `unclear` says whether one test is
+// unclear at first.
+fn see_through(edit inquiry: Inquiry, real: Fault?, unclear: Int) {
+  while open_test(inquiry) is some(test) {
+    is_clear = (unclear >> Int(test)) % 2 == 0
+    inquiry.give(Answer { test, seen: if is_clear { truth(test, real) } else { none } })
+  }
+
+  while retries(inquiry).last() is some(test) {
+    inquiry.take_back(test)
+    expect open_test(inquiry) == test
+    inquiry.give(Answer { test, seen: truth(test, real) })
+  }
+}
+
 test "whichever tests are unclear at first, retrying them ends in the right verdict" {
   real = Fault.all.get(each(0..=Fault.all.size))
-
-  // Each bit says whether one test is unclear.
   for unclear in 0..(1 << Test.all.size) {
     var inquiry = Inquiry()
-    while open_test(inquiry) is some(test) {
-      is_clear = (unclear >> Int(test)) % 2 == 0
-      inquiry.give(Answer { test, seen: if is_clear { truth(test, real) } else { none } })
-    }
-
-    while retries(inquiry).last() is some(test) {
-      inquiry.take_back(test)
-      expect open_test(inquiry) == test
-      inquiry.give(Answer { test, seen: truth(test, real) })
-    }
-
+    see_through(edit inquiry, real, unclear)
     expect stage_of(inquiry) == right_verdict(real) and not is_unconfirmed(inquiry)
+  }
+}
+
+test "after any repair, it ends at the fault that he still has, or else he's ready" {
+  (mended, real) = (each(Fault.all), Fault.all.get(each(0..=Fault.all.size)))
+  for unclear in 0..(1 << Test.all.size) {
+    var inquiry = Inquiry()
+    inquiry.record_repair(mended)
+    see_through(edit inquiry, real, unclear)
+    expect stage_of(inquiry) == if real is none { :ready } else { right_verdict(real) }
+    expect not is_unconfirmed(inquiry)
   }
 }
 
