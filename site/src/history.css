@@ -14,6 +14,8 @@ li {
   border-top: 1px solid var(--border);
 }
 
+.repaired span:last-child { white-space: nowrap }
+
 li button {
   flex: none;
   flex-direction: column;

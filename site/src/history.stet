@@ -1,6 +1,8 @@
-// The answers given so far, any of which can be taken back.
+// The answers since the last repair, any of which can be taken back, and tonight's repairs.
 import icons { Icon }
 import ./inquiry { Answer }
+import ./repair_status { Status, status_of }
+import ./rig { Fault }
 import ./session
 
 pub view History() {
@@ -27,6 +29,7 @@ pub view History() {
         <kbd>"Backspace"</kbd>" takes back the last one. "<kbd>"S"</kbd>" starts over."
       </p>
     }
+    if not session.current.repairs.is_empty() { <Repairs/> }
   </div>
 }
 
@@ -46,5 +49,25 @@ view Entry(answer: Answer) {
       "Take back"
       <small>{@effect}</small>
     </button>
+  </li>
+}
+
+view Repairs() {
+  <div class="heading">
+    <h3 class="legend">"Tonight's repairs"</h3>
+  </div>
+  <ol class="repairs" aria-label="Tonight's repairs">
+    for place, repair in session.current.repairs key place {
+      <RepairEntry fault={repair.fault} status={status_of(session.current, place)}/>
+    }
+  </ol>
+}
+
+view RepairEntry(fault: Fault, status: Status) {
+  <li>
+    <div class="repaired">
+      <span class="muted">"{fault.title}: "</span>
+      <span>{status.label}</span>
+    </div>
   </li>
 }

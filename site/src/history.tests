@@ -1,6 +1,6 @@
 import test_tabs { css, open_tab, wait }
 import ./rig { Fault }
-import ./steps { lamp, lit_lamps, mended, press_each, prompt, take_back, tally }
+import ./steps { lamp, lit_lamps, mended, press_each, prompt, take_back, tally, tonight }
 
 with test_tabs
 
@@ -94,4 +94,20 @@ test "the offer to undo goes once a repair is recorded" {
   expect tab.is_visible("Undo")
   press_each(tab, [lamp(:head_slack), mended(:head_slack)])
   expect not tab.is_visible("Undo")
+}
+
+test "tonight's repairs are listed oldest first, repeats included, with how each has fared" {
+  tab = open_tab("/")
+  press_each(tab, ["One foot drags", "Neither one"])
+  expect not tab.is_visible("Tonight's repairs")
+
+  press_each(tab, [mended(:left_knee_snapped), "Neither one"])
+  press_each(tab, [mended(:left_knee_snapped), "His left, all the way"])
+  press_each(tab, [lamp(:head_slack), mended(:head_slack)])
+  expect tab.is_visible("Tonight's repairs")
+  expect tonight(tab) == [
+    "Left knee string snapped: Failed its check",
+    "Left knee string snapped: Passed",
+    "Head string slack: Not checked",
+  ]
 }

@@ -1,7 +1,7 @@
 // The answers and repairs so far, and the suspects that they leave. The suspects aren't kept. They
 // are worked out from the answers each time, so the two can't drift apart.
 import json { Json }
-import ./key { Sign, Test, sign_of }
+import ./key { Sign, Test, sign_of, sound_sign }
 import ./rig { Fault }
 
 // `seen` is none if the puppeteer couldn't tell.
@@ -13,6 +13,9 @@ Answer is Json
 pub fn Answer.rules_out(self, fault: Fault) -> Bool {
   @seen is some(sign) and sign != sign_of(@test, fault)
 }
+
+// He did something that a sound king doesn't.
+pub fn Answer.looks_wrong(self) -> Bool { @seen is some(sign) and sign != sound_sign(@test) }
 
 // `put_aside` has the answers that stood when the repair was recorded.
 pub type Repair { pub readonly fault: Fault, pub readonly put_aside: List<Answer> }

@@ -32,6 +32,8 @@ pub fn recorded(tab: BrowserTab) -> List<Fault> {
   inquiry.repairs.map(repair => repair.fault)
 }
 
+pub fn tonight(tab: BrowserTab) -> List<Text> { tab.texts(css(".repaired")) }
+
 pub fn lit_lamps(tab: BrowserTab) -> List<Fault> {
   Fault.all.filter(fault => tab.count(css(".lamp.lit[aria-label='{fault.title}: in play']")) == 1)
 }

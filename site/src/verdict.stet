@@ -151,7 +151,7 @@ pub fn worth_retrying(inquiry: Inquiry) -> List<Test> {
 fn has_seen_trouble(inquiry: Inquiry) -> Bool {
   claim result == not looks_sound(inquiry)
 
-  inquiry.answers.any(answer => answer.seen is some(sign) and sign != sound_sign(answer.test))
+  inquiry.answers.any(answer => answer.looks_wrong())
 }
 
 // A fault can be the last one left without ever having shown itself, as happens when nothing is

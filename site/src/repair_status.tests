@@ -1,0 +1,54 @@
+import ./key { Sign, Test }
+
+type Event = mend(Fault) | saw(Test, Sign) | unclear(Test) | take_back(Test)
+
+fn statuses(events: [Event]) -> List<Status> {
+  var inquiry = Inquiry()
+  for event in events {
+    match event {
+      :mend(fault) => inquiry.record_repair(fault)
+      :saw(test, sign) => inquiry.give(Answer { test, seen: sign })
+      :unclear(test) => inquiry.give(Answer { test, seen: none })
+      :take_back(test) => inquiry.take_back(test)
+    }
+  }
+
+  List.filled_by(inquiry.repairs.size, place => status_of(inquiry, place))
+}
+
+const knee: Event = :mend(:left_knee_snapped)
+const head: Event = :mend(:head_slack)
+const steps_high: Event = :saw(:left_step, :left_high)
+const steps_little: Event = :saw(:left_step, :left_little)
+const hangs_true: Event = :saw(:hang, :hangs_true)
+
+test "a repair's own check passes it, fails it or leaves it unchecked" {
+  expect statuses([knee]) == [:not_checked]
+  expect statuses([knee, steps_high]) == [:passed]
+  expect statuses([knee, steps_little]) == [:failed]
+  expect statuses([knee, :unclear(:left_step)]) == [:not_checked]
+}
+
+test "a failed check outranks any pass" {
+  expect statuses([knee, hangs_true, steps_little]) == [:failed]
+  expect statuses([knee, steps_little, knee, steps_high]) == [:failed, :passed]
+}
+
+test "another test passes it only if he's sound in it, and it would have shown the fault" {
+  expect statuses([knee, :unclear(:left_step), hangs_true]) == [:passed]
+  expect statuses([knee, :saw(:nod, :nods)]) == [:not_checked]
+  expect statuses([knee, :saw(:hang, :head_droops)]) == [:not_checked]
+  expect statuses([knee, :saw(:hang, :foot_drags)]) == [:not_checked]
+}
+
+test "answers that a later repair put aside count, but not earlier ones or those taken back" {
+  expect statuses([knee, head, hangs_true, head]) == [:passed, :passed, :not_checked]
+  expect statuses([hangs_true, steps_little, knee]) == [:not_checked]
+  expect statuses([knee, each(steps_high, steps_little), :take_back(:left_step)]) == [:not_checked]
+}
+
+test "a later repair's check can pass an earlier repair, but can't fail it" {
+  expect statuses([knee, knee, steps_high]) == [:passed, :passed]
+  expect statuses([knee, knee, steps_little]) == [:not_checked, :failed]
+  expect statuses([knee, steps_high, knee, steps_little]) == [:passed, :failed]
+}
