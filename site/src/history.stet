@@ -24,11 +24,7 @@ pub view History() {
     <ol>
       for answer in session.current.answers { <Entry answer={answer}/> }
     </ol>
-    if not session.current.answers.is_empty() {
-      <p class="muted for-keyboards">
-        <kbd>"Backspace"</kbd>" takes back the last one. "<kbd>"S"</kbd>" starts over."
-      </p>
-    }
+    if not session.current.answers.is_empty() { <KeyHint/> }
     if not session.current.repairs.is_empty() { <Repairs/> }
   </div>
 }
@@ -53,21 +49,43 @@ view Entry(answer: Answer) {
 }
 
 view Repairs() {
+  live can_take_back = session.current.can_take_back_repair()
+
   <div class="heading">
     <h3 class="legend">"Tonight's repairs"</h3>
   </div>
   <ol class="repairs" aria-label="Tonight's repairs">
     for place, repair in session.current.repairs key place {
-      <RepairEntry fault={repair.fault} status={status_of(session.current, place)}/>
+      <RepairEntry
+        fault={repair.fault}
+        status={status_of(session.current, place)}
+        can_take_back={@can_take_back and place == session.current.repairs.size - 1}
+      />
     }
   </ol>
+  if @can_take_back { <KeyHint/> }
 }
 
-view RepairEntry(fault: Fault, status: Status) {
+view RepairEntry(fault: Fault, status: Status, can_take_back: Bool) {
   <li>
     <div class="repaired">
       <span class="muted">"{fault.title}: "</span>
       <span>{status.label}</span>
     </div>
+    if can_take_back {
+      <button
+        aria-label="Take back repair, {fault.title.lower_ascii()}"
+        on.click={session.carry_out(:take_back_repair)}
+      >
+        "Take back"
+        <small>"repair"</small>
+      </button>
+    }
   </li>
+}
+
+view KeyHint() {
+  <p class="muted for-keyboards">
+    <kbd>"Backspace"</kbd>" takes back the last one. "<kbd>"S"</kbd>" starts over."
+  </p>
 }

@@ -1,6 +1,8 @@
 import test_tabs { css, open_tab, wait }
 import ./rig { Fault }
-import ./steps { lamp, lit_lamps, mended, press_each, prompt, take_back, tally, tonight }
+import ./steps {
+  lamp, lit_lamps, mended, press_each, prompt, take_back, take_back_repair, tally, tonight,
+}
 
 with test_tabs
 
@@ -110,4 +112,26 @@ test "tonight's repairs are listed oldest first, repeats included, with how each
     "Left knee string snapped: Passed",
     "Head string slack: Not checked",
   ]
+}
+
+test "just the last repair can be taken back, and only while no answer follows it" {
+  tab = open_tab("/")
+  press_each(tab, [lamp(:head_slack), mended(:head_slack), lamp(:back_slack), mended(:back_slack)])
+  expect tab.name_of(take_back_repair()) == "Take back repair, back string slack"
+  press_each(tab, ["I can't tell"])
+  expect tab.count(take_back_repair()) == 0
+
+  press_each(tab, [take_back(:nod), take_back_repair()])
+  expect tonight(tab) == ["Head string slack: Not checked"]
+  expect prompt(tab)[..2] == ["Before he goes back on", "Tip the nose of the control up."]
+}
+
+test "recording a repair and taking it back changes nothing, even across a reload" {
+  tab = open_tab("/")
+  press_each(tab, ["One foot drags", "I can't tell", "Neither one"])
+  before = (tab.screen(), tab.stored(:session, "inquiry"))
+  press_each(tab, [mended(:right_knee_snapped)])
+  tab.reload()
+  if each(false, true) { tab.press("backspace") } else { tab.click(take_back_repair()) }
+  expect (tab.screen(), tab.stored(:session, "inquiry")) == before
 }

@@ -9,8 +9,20 @@ pub type Request =
   | take_back(Test)
   | take_back_last
   | record_repair(Fault)
+  | take_back_repair
   | start_over
   | undo(abandoned: Inquiry)
+
+spec fn ends_with_repair(inquiry: Inquiry) -> Bool {
+  inquiry.answers.is_empty() and not inquiry.repairs.is_empty()
+}
+
+// The last repair of `mended` is gone, and the answers that it put aside are back.
+spec fn is_as_before_repair(inquiry: Inquiry, mended: Inquiry) -> Bool {
+  mended.repairs.last() is some(last)
+    and inquiry.answers == last.put_aside
+    and inquiry.repairs + [last] == mended.repairs
+}
 
 pub fn outcome(before: Inquiry, asked: Request) -> Inquiry {
   claim match asked {
@@ -20,17 +32,22 @@ pub fn outcome(before: Inquiry, asked: Request) -> Inquiry {
       result == before
     }
     :take_back(test) => result.answers == before.answers.filter(answer => answer.test != test)
-    :take_back_last => result.answers == before.answers[..max(before.answers.size - 1, 0)]
+    :take_back_last => if ends_with_repair(before) {
+      is_as_before_repair(result, before)
+    } else {
+      result.answers == before.answers[..max(before.answers.size - 1, 0)] and result.repairs == before.repairs
+    }
     :record_repair(fault) => result.answers.is_empty()
       and result.repairs.last() is some(last)
       and result.repairs == before.repairs + [last]
       and last.fault == fault
       and last.put_aside == before.answers
+    :take_back_repair => if ends_with_repair(before) { is_as_before_repair(result, before) } else { result == before }
     :start_over => result.is_fresh()
     :undo(abandoned) => result == if before.is_fresh() { abandoned } else { before }
   }
 
-  claim if asked is :give(_) | :take_back(_) | :take_back_last { result.repairs == before.repairs }
+  claim if asked is :give(_) | :take_back(_) { result.repairs == before.repairs }
 
   // The harm to avoid is losing an answer that nobody asked to remove.
   claim every lost in before.answers {
@@ -45,11 +62,18 @@ pub fn outcome(before: Inquiry, asked: Request) -> Inquiry {
   match asked {
     :give(answer) => if open_test(before) == answer.test { inquiry.give(answer) }
     :take_back(test) => inquiry.take_back(test)
-    :take_back_last => if before.answers.last() is some(last) { inquiry.take_back(last.test) }
+    :take_back_last => if before.answers.last() is some(last) { inquiry.take_back(last.test) } else { inquiry.take_back_repair() }
     :record_repair(fault) => inquiry.record_repair(fault)
+    :take_back_repair => inquiry.take_back_repair()
     :start_over => inquiry = Inquiry()
     :undo(abandoned) => if before.is_fresh() { inquiry = abandoned }
   }
 
   inquiry
+}
+
+// Recording a repair and taking it back changes nothing, by its button or by Backspace.
+pub proof fn taking_back_undoes_recording(before: Inquiry, fault: Fault) {
+  claim outcome(outcome(before, :record_repair(fault)), :take_back_repair) == before
+  claim outcome(outcome(before, :record_repair(fault)), :take_back_last) == before
 }

@@ -19,6 +19,8 @@ pub fn take_back(test: Test) -> Text {
   css("button[aria-label^='Take back {test.title.lower_ascii()},']")
 }
 
+pub fn take_back_repair() -> Text { css("button[aria-label^='Take back repair,']") }
+
 // A fault's lamp, whether or not it's lit.
 pub fn lamp(fault: Fault) -> Text { css(".lamp[aria-label^='{fault.title}']") }
 
