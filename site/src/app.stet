@@ -1,6 +1,7 @@
 import notices { Notices }
 import widgets/toasts
 import ./desk { Desk }
+import ./fault_card { OpenCard }
 import ./figure { Figure }
 import ./history { History }
 import ./keyboard
@@ -59,6 +60,7 @@ view Page() {
       <section class="panel figure" aria-label="The king"><Figure/></section>
       <section class="panel suspects" aria-label="Suspects"><Lamps/></section>
     </main>
+    <OpenCard/>
     <toasts.ToastList/>
   </div>
 }

@@ -23,9 +23,10 @@ test "a string that seems snapped is felt before it's cut, in case it's whole an
   tab = open_tab("/")
   press_each(tab, ["One foot drags", "Neither one"])
   expect steps.prompt(tab)[1] == "Left knee string snapped"
-  expect tab.texts(css(".repair li"))[..3] == [
+  expect tab.texts(css(".repair li p"))[..4] == [
     "Feel up the string from his left knee. If it's whole, cut nothing.",
-    "A whole string that runs to the wrong end of the leg bar, not the end on his left, means a crossed pair. Uncross it, then start over.",
+    "A whole string that runs to the wrong end of the leg bar, not the end on his left, means a crossed pair.",
+    "Any other whole string is more likely slack.",
     "If it's broken, cut away both loose ends, so that they can't snag.",
   ]
 }

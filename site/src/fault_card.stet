@@ -1,4 +1,4 @@
-// All that the key knows about one fault. It opens from the fault's lamp.
+// All that the key knows about one fault. It opens from the fault's lamp, or from a repair note.
 import icons { Icon }
 import widgets/dialog
 import ./demonstration { Demonstration }
@@ -7,11 +7,22 @@ import ./repair_note { RepairNote }
 import ./rig { Fault }
 import ./session
 
-pub view FaultCard(fault: Fault, on.close) {
+var opened: Fault? = none
+
+pub fn open(fault: Fault) { @opened = fault }
+
+pub fn close() { @opened = none }
+
+pub view OpenCard() {
+  // With the key, a card that takes another's place starts at its top.
+  if @opened is some(fault) { <FaultCard key={fault} fault={fault}/> }
+}
+
+view FaultCard(fault: Fault) {
   live against = session.current.answers.filter(answer => answer.rules_out(fault))
   live cleared_by = @against.map(answer => answer.test.title.lower_ascii()).join(", ")
 
-  <dialog.Dialog class="fault-card" aria-label={fault.title} on.close={on.close()}>
+  <dialog.Dialog class="fault-card" aria-label={fault.title} on.close={close()}>
     <div class="title">
       <div>
         <p class="legend standing">
@@ -19,7 +30,7 @@ pub view FaultCard(fault: Fault, on.close) {
         </p>
         <h2>{fault.title}</h2>
       </div>
-      <button class="ghost icon" aria-label="Close" on.click={on.close()}>
+      <button class="ghost icon" aria-label="Close" on.click={close()}>
         <Icon name={icons.x}/>
       </button>
     </div>
@@ -37,7 +48,7 @@ pub view FaultCard(fault: Fault, on.close) {
           </p>
         }
         <h3 class="legend">"Repair"</h3>
-        <RepairNote fault={fault} on.recorded={on.close()}/>
+        <RepairNote fault={fault}/>
       </div>
     </div>
   </dialog.Dialog>

@@ -1,5 +1,5 @@
 // The bank of indicators, with a lamp for each fault that's lit while it's a suspect.
-import ./fault_card { FaultCard }
+import ./fault_card
 import ./rig { Fault }
 import ./session
 
@@ -17,8 +17,6 @@ table Row    | label: Str   | faults: [Fault] {
 claim Row.all.flat_map(row => row.faults) == Fault.all
 
 pub view Lamps() {
-  var opened: Fault? = none
-
   <h2 class="tally">
     <strong>"{session.suspects.size}"</strong>
     <span class="legend">" of {Fault.all.size} in play"</span>
@@ -27,12 +25,11 @@ pub view Lamps() {
     for row in Row.all {
       <li>
         <span class="legend">{row.label}</span>
-        for fault in row.faults { <Lamp fault={fault} on.open={@opened = fault}/> }
+        for fault in row.faults { <Lamp fault={fault}/> }
       </li>
     }
   </ul>
   <p class="hint">"Press a lamp to see its fault."</p>
-  if @opened is some(fault) { <FaultCard fault={fault} on.close={@opened = none}/> }
 }
 
 // The same lamps in miniature, for a screen that's too small to show the bank beside the question.
@@ -43,7 +40,7 @@ pub view Pips() {
   </div>
 }
 
-view Lamp(fault: Fault, on.open) {
+view Lamp(fault: Fault) {
   live is_lit = session.suspects.has(fault)
   live state = if @is_lit { "in play" } else { "cleared" }
 
@@ -51,7 +48,7 @@ view Lamp(fault: Fault, on.open) {
     class="lamp"
     class.lit={@is_lit}
     aria-label="{fault.title}: {@state}"
-    on.click={on.open()}
+    on.click={fault_card.open(fault)}
   >
     {fault.trouble.name}
   </button>

@@ -1,11 +1,18 @@
 .repair { display: grid; justify-items: start; gap: 0.9rem }
 
 ol { display: grid; gap: 0.6rem; padding: 0; list-style: none; counter-reset: step }
-li { display: flex; gap: 0.75rem; margin: 0; line-height: 1.45; counter-increment: step }
+
+li {
+  display: grid;
+  grid-template-columns: auto 1fr;
+  gap: 0.4rem 0.75rem;
+  margin: 0;
+  line-height: 1.45;
+  counter-increment: step;
+}
 
 li::before {
   content: counter(step);
-  flex: none;
   width: 1.45rem;
   height: 1.45rem;
   border: 1px solid var(--amber-spent);
@@ -17,3 +24,4 @@ li::before {
 .mended { display: flex; align-items: center; gap: 0.75rem }
 .mended span { font-size: 0.8rem }
 button { min-height: 2.75rem; border-color: var(--amber-edge) }
+.offer { grid-column: 2; justify-self: start; border-color: var(--amber-off); color: var(--amber-soft) }

@@ -51,3 +51,25 @@ test "a repair outlasts a reload, but a new tab has none" {
   tab.reload()
   expect recorded(tab) == [:head_slack] and recorded(open_tab("/")) == []
 }
+
+test "a snapped string's note opens the card of a likelier fault, and records nothing" {
+  tab = open_tab("/")
+  press_each(tab, ["His head droops", "It stays on his chest"])
+  expect tab.texts(css("li:has(.offer) > *"))
+    == ["A whole string is more likely slack.", "Head string slack"]
+  press_each(tab, ["Head string slack"])
+  expect tab.texts(css("dialog h2")) == ["Head string slack"]
+  expect recorded(tab) == [] and tally(tab) == "1 of 14 in play"
+}
+
+test "on a phone, a card that's offered on another takes its place, and starts at its top" {
+  tab = open_tab("/")
+  tab.resize(390, 600)
+  press_each(tab, [lamp(:right_hand_snapped), "Right hand string slack"])
+  expect tab.texts(css("dialog h2")) == ["Right hand string slack"]
+  expect tab.bounding_box(css("dialog h2")).y >= 0.0 and tab.is_focused("Close")
+
+  press_each(tab, [mended(:right_hand_slack)])
+  tab.press("1")
+  expect steps.tonight(tab) == ["Right hand string slack: Passed"]
+}

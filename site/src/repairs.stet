@@ -1,7 +1,12 @@
 // A short repair note for each fault, in steps that can be followed by feel.
-import ./rig { Fault, String }
+import ./rig { Fault, String, Trouble }
 
-pub fn steps(fault: Fault) -> List<Text> {
+// `card` is a likelier fault, whose card the step offers.
+pub data Step { text: Text, card: Fault? }
+
+fn Step.new(text: Str, card: Fault? = none) -> Step { Step { text, card } }
+
+pub fn steps(fault: Fault) -> List<Step> {
   match fault {
     :head_slack => shorten(:head)
     :head_snapped => restring(:head, "the top of his head")
@@ -46,35 +51,44 @@ table sign_of_right_length(string: String) -> Str {
   :right_knee               => "his right foot stands flat"
 }
 
-fn shorten(string: String) -> List<Text> {
-  ["Loosen the knot at {top_of(string)}."] + set_length(string)
+fn shorten(string: String) -> List<Step> {
+  [Step("Loosen the knot at {top_of(string)}.")] + set_length(string)
 }
 
-fn restring(string: String, bottom: Str) -> List<Text> {
+fn restring(string: String, bottom: Str) -> List<Step> {
   // Two faults at once can look like this one, so the string may be whole.
-  var note: List<Text> = ["Feel up the string from {bottom}. If it's whole, cut nothing."]
+  var note: List<Step> = [Step("Feel up the string from {bottom}. If it's whole, cut nothing.")]
   if wrong_top_of(string) is some(top) {
     note.push(
-      "A whole string that runs to {top}, means a crossed pair. Uncross it, then start over."
+      Step(
+        "A whole string that runs to {top}, means a crossed pair.",
+        card: fault_of(string, :crossed),
+      )
     )
   }
 
-  note.push("If it's broken, cut away both loose ends, so that they can't snag.")
-  note.push("Knot new thread to {bottom}, and lead it up to {top_of(string)}.")
+  which = if wrong_top_of(string) is none { "A" } else { "Any other" }
+  note.push(Step("{which} whole string is more likely slack.", card: fault_of(string, :slack)))
+  note.push(Step("If it's broken, cut away both loose ends, so that they can't snag."))
+  note.push(Step("Knot new thread to {bottom}, and lead it up to {top_of(string)}."))
   note + set_length(string)
 }
 
-fn set_length(string: String) -> List<Text> {
+fn fault_of(string: String, trouble: Trouble) -> Fault? {
+  Fault.all.first_where(fault => fault.trouble == trouble and fault.strings.has(string))
+}
+
+fn set_length(string: String) -> List<Step> {
   [
-    "With the control level, draw the thread through until {sign_of_right_length(string)}.",
-    "Tie it off with two half hitches.",
+    Step("With the control level, draw the thread through until {sign_of_right_length(string)}."),
+    Step("Tie it off with two half hitches."),
   ]
 }
 
-fn uncross(bar: Str) -> List<Text> {
+fn uncross(bar: Str) -> List<Step> {
   [
-    "Lift the {bar} off its peg. Untie nothing.",
-    "Turn it end for end. If the strings wind tighter, turn it the other way.",
-    "Hang it back once the two strings run apart.",
+    Step("Lift the {bar} off its peg. Untie nothing."),
+    Step("Turn it end for end. If the strings wind tighter, turn it the other way."),
+    Step("Hang it back once the two strings run apart."),
   ]
 }

@@ -24,7 +24,7 @@ test "a string's route names its own side, bar and limb" {
 // All the words that send a hand somewhere, in a test, a repair, a repair's check or a card.
 fn directions() -> List<Text> {
   key.Test.all.map(test => "{key.instruction(test)} {key.question(test)}")
-    + Fault.all.flat_map(fault => repairs.steps(fault))
+    + Fault.all.flat_map(fault => repairs.steps(fault).map(step => step.text))
     + String.all.map(string => "{string.route}")
 }
 
