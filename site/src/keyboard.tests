@@ -1,15 +1,8 @@
-import test_tabs { BrowserTab, css, open_tab, wait }
-import ./steps { prompt }
+import test_tabs { css, open_tab, wait }
+import ./steps { press_keys, prompt }
 import ./rig
 
 with test_tabs
-
-fn press_keys(tab: BrowserTab, keys: [Str]) {
-  for name in keys {
-    tab.press(name)
-    wait(session.settle_time)
-  }
-}
 
 test "each number gives the answer that it's printed on" {
   tab = open_tab("/")

@@ -14,6 +14,13 @@ pub fn press_each(tab: BrowserTab, labels: [Str]) {
   }
 }
 
+pub fn press_keys(tab: BrowserTab, keys: [Str]) {
+  for name in keys {
+    tab.press(name)
+    wait(session.settle_time)
+  }
+}
+
 // The button that takes back a test's answer, however many suspects that restores.
 pub fn take_back(test: Test) -> Text {
   css("button[aria-label^='Take back {test.title.lower_ascii()},']")
