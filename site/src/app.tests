@@ -2,7 +2,7 @@ import test_tabs { BrowserTab, css, open_tab, wait }
 import ./key
 import ./rig { Fault }
 import ./session
-import ./steps { lit_lamps, press_each, prompt, tally }
+import ./steps { lamp, lit_lamps, mended, press_each, prompt, tally }
 
 with test_tabs
 
@@ -117,6 +117,15 @@ test "on a phone on its side, the left step fits, and I can read which side is h
   expect tab.bounding_box(css(".side", text: "his left")).height >= readable_height
 }
 
+fn expect_test_to_fit(tab: BrowserTab, width: Int, height: Int) {
+  parts = css("h1, .prompt, .answer, .unsure, figure .side")
+  expect count_on_screen(tab, parts, width, height) == tab.count(css(".answer")) + 5
+  expect not tab.bounding_box(css("figure")).overlaps(tab.bounding_box(css(".prompt")))
+  if width > height {
+    expect tab.bounding_boxes(css("figure .side")).all(box => box.height >= readable_height)
+  }
+}
+
 test "on any phone on its side, each test fits without scrolling, beside readable sides" {
   set_time_limit(120s)
   (width, height) = each((800, 390), (667, 375), (740, 360), (932, 430))
@@ -126,11 +135,32 @@ test "on any phone on its side, each test fits without scrolling, beside readabl
 
   // Someone who can never tell is asked every test.
   for _ in key.Test.all {
-    parts = css("h1, .prompt, .answer, .unsure, figure .side")
-    expect count_on_screen(tab, parts, width, height) == tab.count(css(".answer")) + 5
-    expect tab.bounding_boxes(css("figure .side")).all(box => box.height >= readable_height)
-    expect not tab.bounding_box(css("figure")).overlaps(tab.bounding_box(css(".prompt")))
+    expect_test_to_fit(tab, width, height)
     press_each(tab, ["I can't tell"])
+  }
+}
+
+test "on a phone held either way, recording a repair from far down the page shows all of its check" {
+  set_time_limit(120s)
+  (width, height) = each((320, 700), (390, 700), (800, 390), (667, 375), (740, 360), (932, 430))
+  tab = open_tab("/")
+  tab.resize(width, height)
+  tab.set_reduced_motion(true)
+  press_each(tab, ["One foot drags", "Neither one", mended(:left_knee_snapped)])
+  expect_test_to_fit(tab, width, height)
+
+  // These have all six checks among them, and the first has the one that's open already.
+  for fault in [
+    Fault.knees_crossed,
+    :right_knee_slack,
+    :left_hand_slack,
+    :right_hand_slack,
+    :head_slack,
+    :back_slack,
+  ] {
+    press_each(tab, [lamp(fault), mended(fault)])
+    expect prompt(tab)[0] == "Before he goes back on"
+    expect_test_to_fit(tab, width, height)
   }
 }
 

@@ -68,9 +68,10 @@ live precaution: Text? = if not verdict.is_unconfirmed(session.current) {
 }
 
 pub view Desk() {
-  // On a phone, the button that was pressed may be far below the new question.
+  // On a phone, the button that was pressed may be far below the new question. Two repairs in a row
+  // can have the same one.
   task show_announcement {
-    restart on @prompt, @precaution
+    restart on @prompt, @precaution, session.current.repairs.size
 
     Window.scroll_into_view("announcement")
   }
