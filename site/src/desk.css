@@ -9,7 +9,7 @@
 
 .tie details { margin: 0; padding: 0.6rem 0; border: 0; border-top: 1px solid var(--border); border-radius: 0 }
 .tie summary { font: 400 1.25rem/1.3 var(--font-heading) }
-.tie .repair { margin-block: 0.5rem 0.3rem }
+.tie :global(.repair) { margin-block: 0.5rem 0.3rem }
 
 .confirmation { display: grid; gap: 0.5rem; padding-top: var(--inset); border-top: 1px solid var(--border) }
 

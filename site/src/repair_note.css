@@ -21,7 +21,9 @@ li::before {
   text-align: center;
 }
 
+button { min-height: 2.75rem }
+.offer { grid-column: 2; justify-self: start; color: var(--amber-soft) }
+
 .mended { display: flex; align-items: center; gap: 0.75rem }
+.mended button { border: 1px solid var(--amber-edge) }
 .mended span { font-size: 0.8rem }
-button { min-height: 2.75rem; border-color: var(--amber-edge) }
-.offer { grid-column: 2; justify-self: start; border-color: var(--amber-off); color: var(--amber-soft) }

@@ -35,14 +35,19 @@ pub fn outcome(before: Inquiry, asked: Request) -> Inquiry {
     :take_back_last => if ends_with_repair(before) {
       is_as_before_repair(result, before)
     } else {
-      result.answers == before.answers[..max(before.answers.size - 1, 0)] and result.repairs == before.repairs
+      result.answers == before.answers[..max(before.answers.size - 1, 0)]
+        and result.repairs == before.repairs
     }
     :record_repair(fault) => result.answers.is_empty()
       and result.repairs.last() is some(last)
       and result.repairs == before.repairs + [last]
       and last.fault == fault
       and last.put_aside == before.answers
-    :take_back_repair => if ends_with_repair(before) { is_as_before_repair(result, before) } else { result == before }
+    :take_back_repair => if ends_with_repair(before) {
+      is_as_before_repair(result, before)
+    } else {
+      result == before
+    }
     :start_over => result.is_fresh()
     :undo(abandoned) => result == if before.is_fresh() { abandoned } else { before }
   }
@@ -62,7 +67,11 @@ pub fn outcome(before: Inquiry, asked: Request) -> Inquiry {
   match asked {
     :give(answer) => if open_test(before) == answer.test { inquiry.give(answer) }
     :take_back(test) => inquiry.take_back(test)
-    :take_back_last => if before.answers.last() is some(last) { inquiry.take_back(last.test) } else { inquiry.take_back_repair() }
+    :take_back_last => if before.answers.last() is some(last) {
+      inquiry.take_back(last.test)
+    } else {
+      inquiry.take_back_repair()
+    }
     :record_repair(fault) => inquiry.record_repair(fault)
     :take_back_repair => inquiry.take_back_repair()
     :start_over => inquiry = Inquiry()

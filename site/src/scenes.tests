@@ -5,6 +5,14 @@ import ./steps { press_each, take_back }
 
 const lamp = "Left knee string slack: in play"
 const all_looks_well: [Str] = ["Nothing, he hangs true", "He nods", "His left, all the way"]
+const restrung = steps.mended(:left_knee_snapped)
+const to_check: [Str] = ["One foot drags", "Neither one", restrung]
+const to_second_check: [Str] = ["One foot drags", "Neither one", restrung, "Neither one", restrung]
+
+const to_ready: [Str] = [
+  "One foot drags", "Neither one", restrung, "His left, all the way", "Nothing, he hangs true",
+  "His left, all the way", "He nods",
+]
 
 pub table Scene   | shows: Str          | presses: [Str] {
   question        | "What hangs wrong?" | []
@@ -23,6 +31,14 @@ pub table Scene   | shows: Str          | presses: [Str] {
   selected_text   | "What hangs wrong?" | []
   phone           | "Which knee lifts?" | ["One foot drags"]
   phone_on_side   | "Which knee lifts?" | ["One foot drags"]
+  offered_card    | "end for end"       | ["One foot drags", "Neither one", "Knee strings crossed"]
+  check           | "Failed its check"  | to_second_check
+  ready           | "Ready to go on"    | to_ready
+  phone_note      | "I've mended this"  | ["One foot drags", "Neither one"]
+  phone_card      | "I've mended this"  | ["Left knee string snapped: in play"]
+  phone_check     | "he goes back on"   | to_check
+  phone_repairs   | "Failed its check"  | to_second_check
+  check_on_side   | "he goes back on"   | to_check
 }
 
 pub fn photograph(scene: Scene, brightness: Int) {
@@ -42,8 +58,12 @@ pub fn photograph(scene: Scene, brightness: Int) {
       tab.pointer_down()
     }
     :selected_text => tab.double_click(css(".prompt h2"))
-    :phone => tab.resize(390, 700)
-    :phone_on_side => tab.resize(800, 390)
+    :phone | :phone_check => tab.resize(390, 700)
+    :phone_note | :phone_card | :phone_repairs => {
+      tab.resize(390, 700)
+      tab.hover(if scene == :phone_repairs { steps.take_back_repair() } else { restrung })
+    }
+    :phone_on_side | :check_on_side => tab.resize(800, 390)
     else => {}
   }
 
