@@ -16,6 +16,10 @@ type Move =
   | cannot_tell(is_by_key: Bool)
   | take_back(Choice)
   | retry(Choice)
+  | all_looks_sound
+  | mend_on_card(Fault)
+  | mend_on_verdict(Choice, is_by_key: Bool)
+  | take_back_repair
   | backspace
   | start_over(is_by_key: Bool)
   | undo
@@ -27,8 +31,18 @@ type Moves = List<Move> where 8 <= it.size <= 14
 // `label` is none if the puppeteer couldn't tell.
 data Said { test: Test, label: Text? }
 
-// `undoable` is empty unless Undo is on offer.
-data Model { said: List<Said> = [], undoable: List<Said> = [] }
+data Mend { fault: Fault, said_before: List<Said> }
+
+// `undoable` is none unless Undo is on offer.
+data Model {
+  said: List<Said> = [],
+  mends: List<Mend> = [],
+  undoable: (List<Said>, List<Mend>)? = none,
+}
+
+fn Said.is_sound(self) -> Bool { @label == key.sound_sign(@test).label }
+
+fn shows(test: Test, fault: Fault) -> Bool { key.sign_of(test, fault) != key.sound_sign(test) }
 
 fn fitting(said: [Said]) -> List<Fault> {
   Fault.all.filter(
@@ -51,7 +65,34 @@ fn Model.give(edit self, tab: BrowserTab, test: Test, place: Int?, is_by_key: Bo
   }
 
   @said.push(Said { test, label })
-  @undoable = []
+  @undoable = none
+}
+
+fn Model.note_repair(edit self, fault: Fault) {
+  self = Model { mends: @mends + [Mend { fault, said_before: @said }] }
+}
+
+fn Model.is_untried(self, test: Test) -> Bool { @said.all(it => it.test != test) }
+
+fn Model.looks_sound(self) -> Bool { @said.all(it => it.label is none or it.is_sound()) }
+
+fn Model.open_check(self) -> Test? {
+  check = key.telltale((try @mends.last()).fault)
+  if @is_untried(check) { check } else { none }
+}
+
+// Whether a test should be asked with no verdict above it.
+fn Model.is_asking(self) -> Bool {
+  faults = fitting(@said)
+  untried = Test.all.filter(test => @is_untried(test))
+  can_narrow =
+    untried.any(test => faults.any(it => key.sign_of(test, it) != key.sign_of(test, faults[0])))
+  can_confirm = @looks_sound() and untried.any(test => faults.any(it => shows(test, it)))
+  @open_check() is not none or can_narrow or (can_confirm and not @mends.is_empty())
+}
+
+fn Model.named_faults(self) -> List<Fault> {
+  if @is_asking() { [] } else { fitting(@said) }
 }
 
 // Retries are offered once no test is left, so this first passes over any that are. With more than
@@ -89,27 +130,52 @@ fn Model.play(edit self, tab: BrowserTab, move: Move) {
       tab.click(take_back(gone.test))
     }
     :retry(choice) => @retry(tab, choice)
+    :all_looks_sound => while asked_test(tab) is some(test) {
+      @give(tab, test, test.signs.find(key.sound_sign(test)), true)
+      wait(settle_time)
+    }
+    :mend_on_card(fault) => {
+      steps.press_each(tab, [steps.lamp(fault), css("dialog .mended button")])
+      @note_repair(fault)
+    }
+    :mend_on_verdict(choice, is_by_key) => {
+      named = @named_faults()
+      if is_by_key {
+        tab.press("m")
+        if named is [fault] { @note_repair(fault) }
+      } else if not named.is_empty() {
+        fault = named[choice % named.size]
+        if named.size > 2 { tab.click(css("summary", text: fault.title)) }
+        tab.click(steps.mended(fault))
+        @note_repair(fault)
+      }
+    }
+    :take_back_repair => if @said.is_empty() and @mends.pop() is some(last) {
+      tab.click(steps.take_back_repair())
+      @said = last.said_before
+    }
     :backspace => {
       tab.press("backspace")
-      _ = @said.pop()
+      if @said.pop() is none and @mends.pop() is some(last) { @said = last.said_before }
     }
     :start_over(is_by_key) => {
-      if is_by_key or @said.is_empty() { tab.press("s") } else { tab.click("Start over") }
-      if not @said.is_empty() { self = Model { undoable: @said } }
+      is_fresh = @said.is_empty() and @mends.is_empty()
+      if is_by_key or is_fresh { tab.press("s") } else { tab.click("Start over") }
+      if not is_fresh { self = Model { undoable: (@said, @mends) } }
     }
-    :undo => if not @undoable.is_empty() {
+    :undo => if @undoable is some((said, mends)) {
       tab.click("Undo")
-      self = Model { said: @undoable }
+      self = Model { said, mends }
     }
     :reload => {
       tab.reload()
-      @undoable = []
+      @undoable = none
     }
     :look_around(fault) => {
       tab.type("Brightness", "{30 + 5 * Int(fault)}")
       tab.click("From behind")
-      tab.click(css(".lamp[aria-label^='{fault.title}']"))
-      for name in ["1", "0", "backspace", "s", "escape"] { tab.press(name) }
+      tab.click(steps.lamp(fault))
+      for name in ["1", "0", "backspace", "s", "m", "escape"] { tab.press(name) }
     }
   }
 
@@ -119,12 +185,33 @@ fn Model.play(edit self, tab: BrowserTab, move: Move) {
 fn Model.expect_history(self, tab: BrowserTab) {
   expect tab.texts(css(".said"))
     == @said.map(it => "{it.test.title}: {it.label else "Couldn't tell"}")
-  expect tab.texts(css(".history small")) == @said.map(gone => {
+  expect tab.texts(css(".said + button small")) == @said.map(gone => {
     restored = fitting(@said.filter(it => it != gone)).size - fitting(@said).size
     if restored == 0 { "restores none" } else { "restores {restored}" }
   })
 
-  expect tab.is_visible("Undo") == not @undoable.is_empty()
+  expect tab.is_visible("Undo") == (@undoable is not none)
+}
+
+fn Model.expect_repairs(self, tab: BrowserTab) {
+  rounds = @mends.map(mend => mend.said_before) + [@said]
+  var lines = List<Text>()
+  for place, mend in @mends {
+    check = rounds[place + 1].first_where(it => it.test == key.telltale(mend.fault))
+    since = rounds[place + 1..].flat_map(round => round)
+    status = if check is some(it) and it.label is not none and not it.is_sound() {
+      "Failed its check"
+    } else if since.any(it => it.is_sound() and shows(it.test, mend.fault)) {
+      "Passed"
+    } else {
+      "Not checked"
+    }
+
+    lines.push("{mend.fault.title}: {status}")
+  }
+
+  expect steps.tonight(tab) == lines
+  expect tab.is_visible(steps.take_back_repair()) == (@said.is_empty() and not @mends.is_empty())
 }
 
 fn Model.expect_lights(self, tab: BrowserTab) {
@@ -155,24 +242,32 @@ fn are_just(tab: BrowserTab, selector: Str, wanted: [Text]) -> Bool {
 }
 
 fn Model.expect_verdict(self, tab: BrowserTab) {
-  titles = fitting(@said).map(fault => "{fault.title}")
-  looks_sound = @said.all(it => it.label is none or it.label == key.sound_sign(it.test).label)
+  titles = @named_faults().map(fault => "{fault.title}")
   lines = prompt(tab)
-  is_asking = lines[0].starts_with("Test {@said.size + 1} ")
-  match titles {
-    [] => expect lines[1]
-      == if looks_sound { "His strings seem sound" } else { "No single fault fits" }
-    [title] => expect lines[1] == title
-    else => expect is_asking or tab.texts(css("summary")) == titles
+  if @open_check() is some(check) {
+    expect lines[..2] == ["Before he goes back on", key.instruction(check)]
+  } else if @is_asking() {
+    expect lines[0].starts_with("Test {@said.size + 1} ")
+  } else {
+    all_clear = if @mends.is_empty() { "All clear" } else { "Ready to go on" }
+    match titles {
+      [] if @looks_sound() => expect lines[..2] == [all_clear, "His strings seem sound"]
+      [] => expect lines[1] == "No single fault fits"
+      [title] => expect lines[1] == title
+      else => expect tab.texts(css("summary")) == titles
+    }
   }
 
-  names_faults = not is_asking and not titles.is_empty()
+  names_faults = not titles.is_empty()
   expect tab.is_visible("Nothing has looked wrong yet. To be sure:")
-    == (looks_sound and names_faults)
+    == (@looks_sound() and names_faults)
   expect steps.second_fault_warnings(tab) == if names_faults { 1 } else { 0 }
+  expect tab.count(css(".repair")) == titles.size
 }
 
-test "after any presses and keys, the page agrees with a plain list of answers" (moves: Moves) {
+test "after any presses and keys, the page agrees with plain lists of answers and repairs" (
+  moves: Moves,
+) {
   set_time_limit(120s)
   tab = open_tab("/")
   tab.set_frame_rate(1)
@@ -180,6 +275,7 @@ test "after any presses and keys, the page agrees with a plain list of answers" 
   for move in moves {
     model.play(tab, move)
     model.expect_history(tab)
+    model.expect_repairs(tab)
     model.expect_lights(tab)
     model.expect_verdict(tab)
     expect_demonstration(tab)
