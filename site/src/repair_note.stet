@@ -37,8 +37,4 @@ pub view RepairNote(fault: Fault, has_key: Bool = false) {
 }
 
 // A claim in app.stet makes this a card's only way to change the inquiry.
-fn record(fault: Fault) -> Bool {
-  claim before session.carry_out(asked) { asked == :record_repair(fault) }
-
-  session.carry_out(:record_repair(fault))
-}
+fn record(fault: Fault) -> Bool { session.carry_out(:record_repair(fault)) }

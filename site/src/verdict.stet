@@ -217,7 +217,11 @@ pub fn open_test(inquiry: Inquiry) -> Test? {
   claim if result is some(test) { not inquiry.has_answered(test) }
   claim result == match stage_of(inquiry) {
     :checking(_) => due_check(inquiry)
-    :asking(_) => next_test(inquiry)
+    :asking(_) => if next_test(inquiry) is none {
+      revealing_test(inquiry)
+    } else {
+      next_test(inquiry)
+    }
     else => confirming_test(inquiry)
   }
 
@@ -237,6 +241,8 @@ pub proof fn a_sound_king_meets_no_dead_end(inquiry: Inquiry) {
   claim open_test(inquiry) is not none
     or (stage_of(inquiry) is :tied(_) and not worth_retrying(inquiry).is_empty())
     or not confirming_retries(inquiry).is_empty()
+
+  if due_check(inquiry) is not none { return }
 
   // A test that would show the first suspect has had no clear answer, or that would have cleared
   // it.
@@ -270,16 +276,19 @@ pub proof fn a_retry_brings_its_own_test(inquiry: Inquiry, test: Test) {
     after.has_answered(other) == (other != test and inquiry.has_answered(other))
   }
 
-  if worth_retrying(inquiry).has(test) {
+  prove due_check(inquiry) is none
+  if due_check(after) is not none {
+    prove due_check(after) == test
+  } else if worth_retrying(inquiry).has(test) {
     prove next_test(after) == test
     prove stage_of(after) is :asking(_)
   } else {
     prove looks_sound(after)
     prove next_test(after) is none
-    prove is_unconfirmed(after)
     prove confirming_test(inquiry) is none
     prove shows_every_suspect(test, after)
-    prove confirming_test(after) == test
+    prove revealing_test(after) == test
+    prove is_unconfirmed(after) or stage_of(after) is :asking(_)
   }
 }
 
