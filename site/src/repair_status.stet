@@ -92,6 +92,4 @@ pub proof fn a_fault_that_remains_never_passes(inquiry: Inquiry, place: Int) {
 pub proof fn a_ready_king_has_no_unchecked_repair(inquiry: Inquiry, place: Int) {
   require 0 <= place < inquiry.repairs.size and stage_of(inquiry) is :ready
   claim status_of(inquiry, place) is not :not_checked
-
-  verdict.the_all_clear_is_earned(inquiry, inquiry.repairs[place].fault)
 }
