@@ -59,49 +59,58 @@ The plan and the repairs were devised for this page, and haven't been tried on a
 - **If a fault or a tie is left though nothing has looked wrong,** the page names it and says so, ahead of any repair. It offers an untried test that would confirm it, or else a retry of the unclear tests that would help. So a sound king can get the all clear.
 - **A repair's own check is the one that's answered before the next repair.** The same test, done after a later repair, can pass the earlier one but can't fail it.
 - **M works on a verdict that has the warning,** since that names one fault too. Like the other keys, it does nothing while a card is open.
+- **A failed check stays in the list,** even once a later repair has him ready to go on.
 - **One card is open at a time.** A card that's offered on another takes its place.
 
 ## What's proved
 
-These hold for any answers, in any order. The files are in site/src.
+These hold for any answers and repairs, in any order. "The answers" are those since the last repair, unless a line says otherwise. The files are in site/src.
 
 **The suspects** (inquiry.stet)
 
-- A fault is in play exactly as long as it fits every answer, and "I can't tell" rules nothing out.
+- A fault is in play exactly as long as it fits every answer since the last repair, and "I can't tell" rules nothing out.
 - Taking back an answer keeps the others, and restores just the faults that no other answer rules out. Giving an answer and taking it back changes nothing.
 - If he has one of the 14 faults and your answers are right, that fault is never cleared.
+- Recording a repair keeps the earlier ones, puts every answer aside, and brings all 14 faults back into play.
 
 **The next test** (choice.stet, verdict.stet)
 
-- It's unanswered and separates some of the suspects, and no other such test has a lower score. The key doesn't stop while there is one, and any clear answer to it clears a suspect.
+- Unless it's a check or a confirming test, it's unanswered and separates some of the suspects, and no other such test has a lower score. The key doesn't stop while there is one, and any clear answer to it clears a suspect.
 - A test's score takes each suspect in turn as the real fault, and adds up how many suspects the right answer would leave.
 
 **The verdict** (verdict.stet)
 
-- The all clear comes exactly when every fault is cleared and nothing has looked wrong. By then he has passed, for each fault, a test that would have shown it.
+- The all clear comes exactly when every fault is cleared, nothing has looked wrong and no check is open. It's "Ready to go on" exactly when there's also a repair. By then he has passed, for each fault and since the last repair, a test that would have shown it.
 - If he has one of the 14 faults and your answers are right, any verdict is that fault or a tie that holds it.
 - Two faults that no test separates stay or go together, and a tie holds every suspect. Its retries are just the unclear tests that would narrow it. If there are none, no test separates it.
 - A verdict that names faults is unconfirmed exactly when nothing has looked wrong. A test offered to confirm it would show every suspect, and one is offered whenever such a test is untried or was unclear.
+- After a repair, while nothing has looked wrong, a verdict names a fault only if every test that would show it was tried and was unclear.
 - While nothing has looked wrong, there's always a test to do or to retry, until the all clear.
 - Taking back a test that's offered for a retry opens that same test.
 
 **The repair's check** (verdict.stet, key.stet)
 
-- A check is chosen exactly when no test is open, and the verdict is one fault, or a tie between the slack and the snapped fault of one string.
-- Its test shows every suspect. It also shows any other fault of a slack or snapped string that's been mended.
-- The signs that are listed for a test and some faults are just those that one of them would show. That "Still wrong" lists them for the suspects is only tested.
+- A check is open exactly when there's a repair, and the last one's test has no answer. No verdict is reached while it's open.
+- Its test shows the fault that was mended. It also shows any other fault of a slack or snapped string that's been mended.
+
+**Tonight's repairs** (repair_status.stet)
+
+- Each repair is failed, passed or not checked exactly as "Seeing a repair through" says.
+- If he has had the fault ever since its repair, and no other, right answers never pass that repair.
+- Once he's ready to go on, no repair is left as "Not checked".
 
 **The drawing's pose** (portrayal.stet)
 
 - Whenever a test is open, including a confirming one, the pose chosen is a sound king doing that test.
-- The pose has a fault exactly when that's the only one left and something has looked wrong.
+- The pose has a fault exactly when that's the only one left, something has looked wrong and no check is open.
 
 **Presses, keys and Undo** (request.stet, app.stet, keyboard.stet)
 
-- Whatever is pressed, the page asks to save only what a request makes of the current answers. A request adds an answer to the test that's open, takes one back, clears them all, or undoes that. None loses an answer that it wasn't asked to remove.
-- Undo needs its button to be pressed, brings back just what starting over cleared, and never replaces newer answers.
-- The lamps, their cards, the drawing and the switches make no requests. The switches can write to storage only through `save` in preferences.stet.
-- In the list of keys, 1 to 4 stand only for the open test's answers in order, 0 for "I can't tell", Backspace for taking back the last answer, and S for starting over.
+- Whatever is pressed, the page asks to save only what a request makes of the current answers and repairs. A request adds an answer to the test that's open, records a repair, takes either back, clears them all, or undoes that. None loses an answer or a repair that it wasn't asked to remove.
+- Only the last repair can be taken back, and just while no answer follows it. Recording one and taking it back, by either request, leaves the answers and repairs exactly as they were.
+- Undo needs its button to be pressed, brings back just what starting over cleared, and never replaces newer answers or repairs.
+- The lamps, the drawing and the switches make no requests, and a card makes them only through the one line of `record` in repair_note.stet. The switches can write to storage only through `save` in preferences.stet.
+- In the list of keys, 1 to 4 stand only for the open test's answers in order, 0 for "I can't tell", M for the repair of a verdict's one fault, Backspace for taking back the last answer or repair, and S for starting over.
 - No answer button or key makes an answer that its test doesn't offer.
 
 **The key** (key.stet, motion.stet)
@@ -115,24 +124,24 @@ These hold for any answers, in any order. The files are in site/src.
 
 - They know tests, signs and verdicts by name. They say nothing about the words or pictures that the page shows for them.
 - They don't say which request each button makes, or that a press or a key is heard at all.
-- They end where the answers are handed over to be saved. The only other code that may write to storage is the one line of the preferences' `save`, and no proof says what that writes.
+- They end where the answers and repairs are handed over to be saved. The only other code that may write to storage is the one line of the preferences' `save`, and no proof says what that writes.
 - Those about the page assume that it runs as Stet's experimental model of pages says.
 - They can't say that a real puppet moves as the model does.
 
 ## What's checked as it runs
 
-Saved answers are checked as they're loaded. If they can't be read, answer a test twice, or have a sign that their test doesn't offer, they're all dropped and the key starts afresh.
+Saved answers and repairs are checked as they're loaded, including the answers that were put aside. If they can't be read, name an unknown fault, answer a test twice with no repair between, or have a sign that their test doesn't offer, they're all dropped and the key starts afresh.
 
 ## What's only tested
 
 - With clear answers, it takes three tests or fewer to reach any fault, or the tied pair.
-- Whichever tests are unclear at first, retrying them with right answers ends in the right verdict. That's tried for every fault and a sound king, with every set of unclear tests.
-- The words. Each test's instruction and question are compared with the strings that the model pulls. The answers, repair notes, routes and labels are read back too. A repair has to lift whatever its fault lets drop, before the thread is tied off. Every side that an instruction, a repair step or a route names has to be his. Every step that cuts has to depend on a break, in a note that begins by feeling the string.
+- Whichever tests are unclear at first, retrying them with right answers ends in the right verdict. That's tried for every fault and a sound king, with every set of unclear tests, before any repair and after each of the 14.
+- The words. Each test's instruction and question are compared with the strings that the model pulls. The answers, repair notes, routes and labels are read back too. A repair has to lift whatever its fault lets drop, before the thread is tied off. Every side that an instruction, a repair step or a route names has to be his. Every step that cuts has to depend on a break, in a note that begins by feeling the string. The cards that each note offers are compared with a list.
 - Neither switch changes the answers, as they're shown or as they're saved. That's tried at every setting of both, with none to three answers.
-- Each of the nine tests fits without scrolling on four sizes of phone on its side, from 667 by 375 to 932 by 430, with "his left" and "his right" at least 13 px tall. A confirming test has a verdict above it, and may need scrolling.
-- The warning that nothing has looked wrong is on a small phone's first screen, above any repair, and in the part that's announced to screen readers. That's tried on each false alarm that a sound king gets when tests are unclear and none is taken back.
-- All that the page shows and does: the lamps, the counts, the drawings, the verdict with its warning, its check and its advice to start over, which button does what, what a screen reader calls it, double taps, saving and the layout on a phone. Generated runs of presses, keys and reloads are compared with a plain list of answers (session.tests).
-- The light (test/light.mjs). It photographs 16 screens in Chromium, including a fault's card, a toast, a notice and a phone held both ways. Each is taken with the dimmer at both ends, and again at its lowest under a high-contrast theme. No pixel may be brighter than the panel's ambers as the dimmer scales them, and no screen may give off over 2% of a white one's light. A new kind of screen needs a row in site/src/scenes.tests.
+- Each of the nine tests fits without scrolling on four sizes of phone on its side, from 667 by 375 to 932 by 430, with "his left" and "his right" at least 13 px tall. So does each check, as soon as its repair is recorded, and on two upright phones too. Before any repair, a confirming test has a verdict above it, and may need scrolling.
+- The warning that nothing has looked wrong is on a small phone's first screen, above any repair, and in the part that's announced to screen readers. That's tried on each false alarm that a sound king gets when tests are unclear, none is taken back and there's no repair.
+- All that the page shows and does: the lamps, the counts, the drawings, the verdict with its warning and its advice to record the repair, the list of repairs, which fault a note records, which button does what, what a screen reader calls it, double taps, saving and the layout on a phone. Generated runs of presses, keys and reloads are compared with plain lists of answers and repairs (session.tests).
+- The light (test/light.mjs). It photographs 24 screens in Chromium, including a fault's card, a check, the list of repairs, a toast, a notice and a phone held both ways. Each is taken with the dimmer at both ends, and again at its lowest under a high-contrast theme. No pixel may be brighter than the panel's ambers as the dimmer scales them, and no screen may give off over 2% of a white one's light. A new kind of screen needs a row in site/src/scenes.tests.
 
 Nothing checks other browsers, the browser's own bars, or how much light a real screen throws in the wings.
 
