@@ -12,10 +12,14 @@ const mostLight = 0.02; // This is a share of what an all-white screen gives off
 const rounding = 2;
 
 const folder = "tmp/screenshots";
-const devices = [
-  { label: "ordinary", env: process.env, dimmerSettings: [100, 30] },
-  { label: "high contrast", env: highContrastEnvironment(), dimmerSettings: [30] },
-];
+
+// All three passes take over a minute, so the two dimmed ones are left to slow/light.sh.
+const devices = process.argv.includes("--full")
+  ? [
+      { label: "ordinary", env: process.env, dimmerSettings: [100, 30] },
+      { label: "high contrast", env: highContrastEnvironment(), dimmerSettings: [30] },
+    ]
+  : [{ label: "ordinary", env: process.env, dimmerSettings: [100] }];
 
 function evaluate(line, env) {
   const run = spawnSync("stet", ["eval", "site/src/scenes.tests", "--for", "5m", line], { env });

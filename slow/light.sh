@@ -1,0 +1,3 @@
+#!/bin/sh
+# Measures the light of every screen in all three passes. The gate runs only the brightest.
+cd "$(dirname "$0")/.." && exec node test/light.mjs --full
