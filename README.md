@@ -28,6 +28,12 @@ To run it, with Node 22.15 or later:
 - **The key finds one fault at a time.** With two, it may name only one, or none, or a string that's whole: a crossed pair whose right string has snapped is taken for a snapped left one. So every verdict that names a fault or a tie says once to record the repair.
 - **Nothing is cut until it has been felt to be broken.** A snapped string's note begins by feeling up from the king, and says to cut nothing if it's whole. It then offers the card of the likelier fault: the crossed pair if a hand or knee string runs to the wrong end of its bar, and otherwise that string's slack fault.
 - **An end of a bar is always named by his side,** as in "the end on his left", in every instruction, repair and card. From behind doesn't change those words.
+- **A repair's own check is the one that's answered before the next repair.** The same test, done after a later repair, can pass the earlier one but can't fail it.
+- **A failed check stays in the list,** even if a second fault caused it, or a later repair has him ready to go on.
+- **M works on a verdict that has the warning,** since that names one fault too. Like the other keys, it does nothing while a card is open.
+- **One card is open at a time.** A card that's offered on another takes its place.
+- **Taking back a repair needn't offer Undo again,** and repairs need no limit.
+- **Every change has its light measured with the dimmer down, and under a high-contrast theme.** A few screens will do, including a card and a toast.
 
 ## Seeing a repair through
 
@@ -47,6 +53,20 @@ These must always hold:
 - A fault is in play exactly as long as it fits every answer since the last repair.
 - Recording a repair and taking it back changes nothing.
 
+## Crossing off a string
+
+- **Saying so.** The card of a slack or snapped fault has "This string feels fine", while either of that string's two faults is in play. It clears both, and closes the card. A crossed pair's card has no such button.
+- **It's an answer.** It's listed in its turn, as in "Left knee string: Feels fine", and a card names it as in "Cleared by feel, level hang". It can be taken back, by its button or Backspace. It outlasts a reload, ends Undo, and is put aside by a repair.
+- **It isn't a test.** The key never asks for it, and it doesn't count towards "Test 2". It can't answer a check, or pass or fail a repair. The key carries on from the faults that are left.
+- **It can't make him "Ready to go on",** since that takes a test for each fault. If every lamp is out after a repair and nothing has looked wrong, but only a feel has cleared some fault, the key asks the first untried test that would show such a fault. If those tests were all unclear, it says "Not ready yet", and offers to retry them. The lamps stay out meanwhile.
+- **Before any repair, it does count towards "All clear".**
+
+These must always hold:
+
+- Saying that a string feels fine clears no fault but that string's slack and snapped ones.
+- Saying so and taking it back leaves the answers and repairs as they were.
+- If it's never pressed, the suspects, tests and verdicts are what they'd be without the button.
+
 ## The stringing plan
 
 The king has six strings. His head hangs from the nose of the control and his back from its tail, his hands from the hand bar, and his knees from the leg bar. Each string can be slack or snapped, and the pair on either bar can be crossed. That makes 14 faults, and there are nine tests.
@@ -58,10 +78,6 @@ The plan and the repairs were devised for this page, and haven't been tried on a
 - **If two answers rule out the same fault,** taking back one doesn't restore it, since it still doesn't fit the other.
 - **The key offers all of a test's answers,** even those that fit no suspect, and says so if no single fault fits.
 - **If a fault or a tie is left though nothing has looked wrong,** the page names it and says so, ahead of any repair. It offers an untried test that would confirm it, or else a retry of the unclear tests that would help. So a sound king can get the all clear.
-- **A repair's own check is the one that's answered before the next repair.** The same test, done after a later repair, can pass the earlier one but can't fail it.
-- **M works on a verdict that has the warning,** since that names one fault too. Like the other keys, it does nothing while a card is open.
-- **A failed check stays in the list,** even once a later repair has him ready to go on.
-- **One card is open at a time.** A card that's offered on another takes its place.
 
 ## What's proved
 
