@@ -1,3 +1,3 @@
 #!/bin/sh
-# Measures the light of every screen in all three passes. The gate runs only the brightest.
+# Measures the light of every screen in all three passes. The gate dims only a few.
 cd "$(dirname "$0")/.." && exec node test/light.mjs --full

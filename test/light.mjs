@@ -13,32 +13,31 @@ const rounding = 2;
 
 const folder = "tmp/screenshots";
 
-// All three passes take over a minute, so the two dimmed ones are left to slow/light.sh.
-const devices = process.argv.includes("--full")
-  ? [
-      { label: "ordinary", env: process.env, dimmerSettings: [100, 30] },
-      { label: "high contrast", env: highContrastEnvironment(), dimmerSettings: [30] },
-    ]
-  : [{ label: "ordinary", env: process.env, dimmerSettings: [100] }];
+// Every scene in all three passes takes over a minute, so that's left to slow/light.sh.
+const dimmedScenes = process.argv.includes("--full") ? "Scene.all" : "always_dimmed";
+
+const passes = [
+  { label: "ordinary", env: process.env, scenes: "Scene.all", setting: 100 },
+  { label: "dimmed", env: process.env, scenes: dimmedScenes, setting: 30 },
+  { label: "high contrast", env: highContrastEnvironment(), scenes: dimmedScenes, setting: 30 },
+];
 
 function evaluate(line, env) {
   const run = spawnSync("stet", ["eval", "site/src/scenes.tests", "--for", "5m", line], { env });
   return `${run.error ?? run.stdout + run.stderr}`;
 }
 
-const sceneCount = Number(evaluate("Scene.all.size", process.env).match(/=> (\d+)/)?.[1]);
-
 function pictures() {
   return readdirSync(folder).filter((name) => name.startsWith("light-"));
 }
 
-function takePictures({ env, dimmerSettings }) {
+function takePictures({ env, scenes, setting }) {
   mkdirSync(folder, { recursive: true });
   for (const name of pictures()) rmSync(`${folder}/${name}`);
 
   // A scene's picture is its last step, so there's none if anything before that failed.
-  const report = evaluate(`photograph(each(Scene.all), each([${dimmerSettings.join(", ")}]))`, env);
-  const wanted = sceneCount * dimmerSettings.length;
+  const report = evaluate(`photograph(each(${scenes}), ${setting})`, env);
+  const wanted = Number(evaluate(`${scenes}.size`, env).match(/=> (\d+)/)?.[1]);
   assert.equal(pictures().length, wanted, `not every scene was photographed:\n${report}`);
 }
 
@@ -72,13 +71,13 @@ function problemsWith({ peak, light }, setting) {
   return problems;
 }
 
-for (const device of devices) {
-  takePictures(device);
+for (const pass of passes) {
+  takePictures(pass);
   for (const name of pictures()) {
     const measured = measure(decodePng(readFileSync(`${folder}/${name}`)));
-    const problems = problemsWith(measured, Number(name.match(/(\d+)\.png$/)[1]));
+    const problems = problemsWith(measured, pass.setting);
     const percent = (measured.light * 100).toFixed(2);
-    console.log(`${device.label}, ${name}: brightest ${measured.peak}, ${percent}% of white`);
+    console.log(`${pass.label}, ${name}: brightest ${measured.peak}, ${percent}% of white`);
     for (const problem of problems) console.log(`  FAILED: ${problem}`);
     if (problems.length > 0) process.exitCode = 1;
   }

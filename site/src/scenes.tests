@@ -41,6 +41,11 @@ pub table Scene   | shows: Str          | presses: [Str] {
   check_on_side   | "he goes back on"   | to_check
 }
 
+// The gate also takes these with the dimmer down, and under a high-contrast theme. The page, a card
+// and a toast are each dimmed by themselves. A theme has its own colors for a pressed switch, and
+// for the slider, which has the focus in the first scene.
+pub const always_dimmed: [Scene] = [:question, :from_behind, :card, :toast, :notice]
+
 pub fn photograph(scene: Scene, brightness: Int) {
   tab = open_tab("/")
   tab.set_dark_mode(false)
