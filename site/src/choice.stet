@@ -1,5 +1,5 @@
 // Chooses the next test.
-import ./inquiry { Answer, Inquiry }
+import ./inquiry { Observation, Inquiry }
 import ./key { Test, sign_of }
 import ./rig { Fault }
 
@@ -40,7 +40,7 @@ pub fn next_test(inquiry: Inquiry) -> Test? {
 }
 
 // The harm to avoid is a wasted test. Whatever is seen in the one that's chosen, a lamp goes out.
-pub proof fn any_clear_answer_clears_a_suspect(inquiry: Inquiry, answer: Answer) {
+pub proof fn any_clear_answer_clears_a_suspect(inquiry: Inquiry, answer: Observation) {
   require next_test(inquiry) == answer.test and answer.seen is not none
   claim any fault in inquiry.suspects() { answer.rules_out(fault) }
 }
@@ -61,7 +61,7 @@ pub proof fn a_score_counts_what_is_left(inquiry: Inquiry, test: Test, real: Fau
 
 fn answered_rightly(before: Inquiry, test: Test, real: Fault) -> Inquiry {
   var inquiry = before
-  inquiry.give(Answer { test, seen: sign_of(test, real) })
+  inquiry.give(Observation { test, seen: sign_of(test, real) })
   inquiry
 }
 

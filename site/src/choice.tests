@@ -1,11 +1,14 @@
-import ./inquiry { Answer }
+import ./inquiry { Observation }
 import ./key { look_alike }
 
 // Follows the key to its end, for someone who can't tell what happens in the `unclear` tests.
 fn follow(real: Fault, unclear: [Test]) -> Inquiry {
   var inquiry = Inquiry()
   while next_test(inquiry) is some(test) {
-    inquiry.give(Answer { test, seen: if unclear.has(test) { none } else { sign_of(test, real) } })
+    inquiry.give(Observation {
+      test,
+      seen: if unclear.has(test) { none } else { sign_of(test, real) },
+    })
   }
 
   inquiry

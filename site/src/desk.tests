@@ -1,6 +1,6 @@
 import json
 import test_tabs { css, open_tab }
-import ./inquiry { Answer, Inquiry }
+import ./inquiry { Observation, Inquiry }
 import ./steps { lit_lamps, mended, press_each }
 
 with test_tabs
@@ -256,7 +256,7 @@ fn false_alarms() -> List<Inquiry> {
     var inquiry = Inquiry()
     while verdict.open_test(inquiry) is some(test) {
       is_clear = (unclear >> Int(test)) % 2 == 0
-      inquiry.give(Answer { test, seen: if is_clear { key.sound_sign(test) } else { none } })
+      inquiry.give(Observation { test, seen: if is_clear { key.sound_sign(test) } else { none } })
       if verdict.stage_of(inquiry) is :found(_) | :tied(_) {
         found[(inquiry.suspects(), verdict.open_test(inquiry))] = inquiry
       }

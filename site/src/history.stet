@@ -1,6 +1,6 @@
 // The answers since the last repair, any of which can be taken back, and tonight's repairs.
 import icons { Icon }
-import ./inquiry { Answer }
+import ./inquiry { Observation }
 import ./repair_status { Status, status_of }
 import ./rig { Fault }
 import ./session
@@ -29,7 +29,7 @@ pub view History() {
   </div>
 }
 
-view Entry(answer: Answer) {
+view Entry(answer: Observation) {
   live restored = session.current.cleared_only_by(answer.test).size
   live effect = if @restored == 0 { "restores none" } else { "restores {@restored}" }
 

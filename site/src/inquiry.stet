@@ -5,20 +5,20 @@ import ./key { Sign, Test, sign_of, sound_sign }
 import ./rig { Fault }
 
 // `seen` is none if the puppeteer couldn't tell.
-pub data Answer { key test: Test, seen: Sign? }
+pub data Observation { key test: Test, seen: Sign? }
   where if seen is some(sign) { test.signs.has(sign) }, "must be a sign that its test offers"
 
-Answer is Json
+Observation is Json
 
-pub fn Answer.rules_out(self, fault: Fault) -> Bool {
+pub fn Observation.rules_out(self, fault: Fault) -> Bool {
   @seen is some(sign) and sign != sign_of(@test, fault)
 }
 
 // He did something that a sound king doesn't.
-pub fn Answer.looks_wrong(self) -> Bool { @seen is some(sign) and sign != sound_sign(@test) }
+pub fn Observation.looks_wrong(self) -> Bool { @seen is some(sign) and sign != sound_sign(@test) }
 
 // `put_aside` has the answers that stood when the repair was recorded.
-pub type Repair { pub readonly fault: Fault, pub readonly put_aside: List<Answer> }
+pub type Repair { pub readonly fault: Fault, pub readonly put_aside: List<Observation> }
   // They may come back, so no test has two answers here either.
   // allow(slow-guard): There are nine tests, so any tenth answer fails this at once.
   claim every later in 0..@put_aside.size {
@@ -28,7 +28,10 @@ pub type Repair { pub readonly fault: Fault, pub readonly put_aside: List<Answer
 pub Repair is Json
 
 // `answers` has only those since the last repair. The oldest repair comes first.
-pub type Inquiry { pub readonly answers: List<Answer>, pub readonly repairs: List<Repair> = [] }
+pub type Inquiry {
+  pub readonly answers: List<Observation>,
+  pub readonly repairs: List<Repair> = [],
+}
   // No test has two answers.
   // allow(slow-guard): There are nine tests, so any tenth answer fails this at once.
   claim every later in 0..@answers.size {
@@ -74,7 +77,7 @@ pub fn Inquiry.suspects(self) -> List<Fault> {
 }
 
 // A second answer to the same test is ignored, until the first has been taken back.
-pub fn Inquiry.give(edit self, answer: Answer) {
+pub fn Inquiry.give(edit self, answer: Observation) {
   claim if old @has_answered(answer.test) {
     @answers == old @answers
   } else {
@@ -146,14 +149,14 @@ pub fn Inquiry.take_back_repair(edit self) {
   if @can_take_back_repair() and @repairs.pop() is some(last) { @answers = last.put_aside }
 }
 
-fn given_and_taken_back(before: Inquiry, answer: Answer) -> Inquiry {
+fn given_and_taken_back(before: Inquiry, answer: Observation) -> Inquiry {
   var inquiry = before
   inquiry.give(answer)
   inquiry.take_back(answer.test)
   inquiry
 }
 
-pub proof fn taking_back_undoes_giving(before: Inquiry, answer: Answer) {
+pub proof fn taking_back_undoes_giving(before: Inquiry, answer: Observation) {
   require not before.has_answered(answer.test)
   claim given_and_taken_back(before, answer).answers == before.answers
 }

@@ -1,6 +1,6 @@
 fn answered(answers: [(Test, Sign?)]) -> Inquiry {
   var inquiry = Inquiry()
-  for (test, seen) in answers { inquiry.give(Answer { test, seen }) }
+  for (test, seen) in answers { inquiry.give(Observation { test, seen }) }
   inquiry
 }
 
@@ -62,7 +62,7 @@ test "a repair puts the answers aside, and taking it back brings them back in or
 test "only the last repair is taken back, and only while no answer follows it" {
   var inquiry = answered([(:hang, :foot_drags)])
   inquiry.record_repair(:left_knee_snapped)
-  inquiry.give(Answer { test: :left_step, seen: :left_little })
+  inquiry.give(Observation { test: :left_step, seen: :left_little })
   before = inquiry
   inquiry.record_repair(:left_knee_slack)
   for _ in 0..2 {

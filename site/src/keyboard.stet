@@ -2,7 +2,7 @@
 must only panic explicitly
 
 import widgets/shortcuts { Command }
-import ./inquiry { Answer }
+import ./inquiry { Observation }
 import ./key { Test }
 import ./request { Request }
 import ./session
@@ -10,7 +10,7 @@ import ./verdict { Stage }
 
 var listener = shortcuts.Listener()
 
-spec fn is_key_for(answer: Answer, keys: Str) -> Bool {
+spec fn is_key_for(answer: Observation, keys: Str) -> Bool {
   sign = answer.seen else return keys == "0"
   any place in 0..answer.test.signs.size {
     answer.test.signs[place] == sign and keys == ["1", "2", "3", "4"][place]
@@ -41,13 +41,18 @@ fn commands(stage: Stage, open_test: Test?) -> List<Command<Request>> {
   for index, sign in test.signs {
     // allow(slow-guard): A test has four signs at most.
     offered.push(Command {
-      id: :give(Answer { test, seen: sign }),
+      id: :give(Observation { test, seen: sign }),
       label: sign.label,
       keys: "{index + 1}",
     })
   }
 
-  offered.push(Command { id: :give(Answer { test, seen: none }), label: "I can't tell", keys: "0" })
+  offered.push(Command {
+    id: :give(Observation { test, seen: none }),
+    label: "I can't tell",
+    keys: "0",
+  })
+
   offered
 }
 

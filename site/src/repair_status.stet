@@ -1,5 +1,5 @@
 // How each repair has fared in the tests since it was recorded.
-import ./inquiry { Answer, Inquiry }
+import ./inquiry { Observation, Inquiry }
 import ./key { sign_of, sound_sign, telltale }
 import ./rig { Fault }
 import ./verdict { stage_of }
@@ -11,14 +11,14 @@ pub table Status | label: Str {
 }
 
 // He did what a sound king does, in a test that would have shown the fault.
-spec fn has_a_pass(answers: [Answer], fault: Fault) -> Bool {
+spec fn has_a_pass(answers: [Observation], fault: Fault) -> Bool {
   any answer in answers {
     answer.seen == sound_sign(answer.test)
       and sign_of(answer.test, fault) != sound_sign(answer.test)
   }
 }
 
-spec fn has_a_failed_check(answers: [Answer], fault: Fault) -> Bool {
+spec fn has_a_failed_check(answers: [Observation], fault: Fault) -> Bool {
   any answer in answers {
     answer.test == telltale(fault)
       and answer.seen is not none
@@ -63,7 +63,7 @@ pub fn status_of(inquiry: Inquiry, place: Int) -> Status {
 }
 
 // The answers between one repair and the next.
-fn answers_after(inquiry: Inquiry, place: Int) -> [Answer] {
+fn answers_after(inquiry: Inquiry, place: Int) -> [Observation] {
   if place + 1 < inquiry.repairs.size {
     inquiry.repairs[place + 1].put_aside
   } else {
@@ -71,7 +71,7 @@ fn answers_after(inquiry: Inquiry, place: Int) -> [Answer] {
   }
 }
 
-spec fn are_right(answers: [Answer], real: Fault) -> Bool {
+spec fn are_right(answers: [Observation], real: Fault) -> Bool {
   every answer in answers {
     answer.seen is none or answer.seen == sign_of(answer.test, real)
   }

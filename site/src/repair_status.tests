@@ -7,8 +7,8 @@ fn statuses(events: [Event]) -> List<Status> {
   for event in events {
     match event {
       :mend(fault) => inquiry.record_repair(fault)
-      :saw(test, sign) => inquiry.give(Answer { test, seen: sign })
-      :unclear(test) => inquiry.give(Answer { test, seen: none })
+      :saw(test, sign) => inquiry.give(Observation { test, seen: sign })
+      :unclear(test) => inquiry.give(Observation { test, seen: none })
       :take_back(test) => inquiry.take_back(test)
     }
   }

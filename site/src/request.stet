@@ -1,11 +1,11 @@
 // All that a button or a key can ask of the inquiry, and what each request does to it.
-import ./inquiry { Answer, Inquiry }
+import ./inquiry { Observation, Inquiry }
 import ./key { Test }
 import ./rig { Fault }
 import ./verdict { open_test }
 
 pub type Request =
-  | give(Answer)
+  | give(Observation)
   | take_back(Test)
   | take_back_last
   | record_repair(Fault)

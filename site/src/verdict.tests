@@ -1,4 +1,4 @@
-import ./inquiry { Answer }
+import ./inquiry { Observation }
 
 // The retries that the page has buttons for.
 fn retries(inquiry: Inquiry) -> List<Test> {
@@ -25,13 +25,13 @@ table right_verdict(real: Fault?) -> Stage {
 fn see_through(edit inquiry: Inquiry, real: Fault?, unclear: Int) {
   while open_test(inquiry) is some(test) {
     is_clear = (unclear >> Int(test)) % 2 == 0
-    inquiry.give(Answer { test, seen: if is_clear { truth(test, real) } else { none } })
+    inquiry.give(Observation { test, seen: if is_clear { truth(test, real) } else { none } })
   }
 
   while retries(inquiry).last() is some(test) {
     inquiry.take_back(test)
     expect open_test(inquiry) == test
-    inquiry.give(Answer { test, seen: truth(test, real) })
+    inquiry.give(Observation { test, seen: truth(test, real) })
   }
 }
 
@@ -58,7 +58,10 @@ test "after any repair, it ends at the fault that he still has, or else he's rea
 test "a check that's taken back is open again, even if the other answers clear every fault" {
   var inquiry = Inquiry()
   inquiry.record_repair(:head_slack)
-  while open_test(inquiry) is some(test) { inquiry.give(Answer { test, seen: sound_sign(test) }) }
+  while open_test(inquiry) is some(test) {
+    inquiry.give(Observation { test, seen: sound_sign(test) })
+  }
+
   inquiry.take_back(:look_up)
   expect inquiry.suspects().is_empty()
   expect stage_of(inquiry) == :checking(:look_up) and open_test(inquiry) == :look_up
