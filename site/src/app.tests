@@ -61,6 +61,23 @@ test "saved answers that can't be trusted are dropped" {
   expect tally(tab) == "14 of 14 in play" and tab.count(css(".said")) == 0
 }
 
+test "answers and repairs that were saved before there were feels still open" {
+  saved = """
+    \{"answers":[\{"test":"right_step","seen":"right_high"}],
+    "repairs":[\{"fault":"right_knee_snapped","put_aside":[\{"test":"hang","seen":"foot_drags"},
+    \{"test":"left_step"},\{"test":"right_step","seen":"neither"}]}]}
+    """
+  tab = open_tab("/")
+  tab.store(:session, "inquiry", saved)
+  tab.reload()
+  expect tab.texts(css(".said")) == ["Right step: His right, all the way"]
+  expect steps.tonight(tab) == ["Right knee string snapped: Passed"]
+
+  steps.press_keys(tab, ["backspace", "backspace"])
+  expect tab.texts(css(".said"))
+    == ["Level hang: One foot drags", "Left step: Couldn't tell", "Right step: Neither one"]
+}
+
 test "the key still works when the browser won't save anything" {
   tab = open_tab("/")
   tab.set_storage_full(true)

@@ -27,8 +27,8 @@ test "every fault is tracked down in three tests or fewer" {
 }
 
 test "a better split comes before an earlier test" {
-  asked = follow(:left_knee_slack, [:hang]).answers.map(answer => answer.test)
-  expect asked == [:hang, :both_knees, :left_step]
+  asked = follow(:left_knee_slack, [:hang]).answers.map(answer => answer.topic())
+  expect asked == [:test(:hang), :test(:both_knees), :test(:left_step)]
 }
 
 test "it ends with just the faults that no clear test tells from the real one" (

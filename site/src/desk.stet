@@ -19,6 +19,8 @@ claim number_words.size > Fault.all.size
 
 data Prompt { legend: Text, heading: Text, detail: Text }
 
+live tests_done = session.current.answers.count(answer => answer is :observed(_))
+
 live prompt = match session.stage {
   :checking(test) => Prompt {
     legend: "Before he goes back on",
@@ -26,7 +28,7 @@ live prompt = match session.stage {
     detail: key.question(test),
   }
   :asking(test) => Prompt {
-    legend: "Test {session.current.answers.size + 1} · {test.title}",
+    legend: "Test {@tests_done + 1} · {test.title}",
     heading: key.instruction(test),
     detail: key.question(test),
   }
@@ -123,7 +125,7 @@ view Retries(tests: [key.Test]) {
   if not tests.is_empty() {
     <div class="retries">
       for test in tests {
-        <button on.click={session.carry_out(:take_back(test))}>
+        <button on.click={session.carry_out(:take_back(:test(test)))}>
           "Retry {test.title.lower_ascii()}"
         </button>
       }

@@ -20,7 +20,9 @@ pub view OpenCard() {
 
 view FaultCard(fault: Fault) {
   live against = session.current.answers.filter(answer => answer.rules_out(fault))
-  live cleared_by = @against.map(answer => answer.test.title.lower_ascii()).join(", ")
+  live cleared_by = @against
+    .map(answer => if answer is :observed(it) { it.test.title.lower_ascii() } else { "feel" })
+    .join(", ")
 
   <dialog.Dialog class="fault-card" aria-label={fault.title} on.close={close()}>
     <div class="title">

@@ -1,6 +1,6 @@
 // The answers since the last repair, any of which can be taken back, and tonight's repairs.
 import icons { Icon }
-import ./inquiry { Observation }
+import ./inquiry { Answer }
 import ./repair_status { Status, status_of }
 import ./rig { Fault }
 import ./session
@@ -22,25 +22,32 @@ pub view History() {
       </p>
     }
     <ol>
-      for answer in session.current.answers { <Entry answer={answer}/> }
+      for answer in session.current.answers key answer.topic() { <Entry answer={answer}/> }
     </ol>
     if not session.current.answers.is_empty() { <KeyHint/> }
     if not session.current.repairs.is_empty() { <Repairs/> }
   </div>
 }
 
-view Entry(answer: Observation) {
-  live restored = session.current.cleared_only_by(answer.test).size
+view Entry(answer: Answer) {
+  live title: Text = match answer {
+    :observed(it) => it.test.title
+    :felt_fine(string) => "{string.label} string"
+  }
+
+  live restored = session.current.cleared_only_by(answer.topic()).size
   live effect = if @restored == 0 { "restores none" } else { "restores {@restored}" }
 
   <li>
     <div class="said">
-      <span class="muted">"{answer.test.title}: "</span>
-      <span>{answer.seen?.label else "Couldn't tell"}</span>
+      <span class="muted">"{@title}: "</span>
+      <span>
+        if answer is :observed(it) { {it.seen?.label else "Couldn't tell"} } else { "Feels fine" }
+      </span>
     </div>
     <button
-      aria-label="Take back {answer.test.title.lower_ascii()}, {@effect}"
-      on.click={session.carry_out(:take_back(answer.test))}
+      aria-label="Take back {@title.lower_ascii()}, {@effect}"
+      on.click={session.carry_out(:take_back(answer.topic()))}
     >
       "Take back"
       <small>{@effect}</small>

@@ -135,3 +135,16 @@ test "recording a repair and taking it back changes nothing, even across a reloa
   if each(false, true) { tab.press("backspace") } else { tab.click(take_back_repair()) }
   expect (tab.screen(), tab.stored(:session, "inquiry")) == before
 }
+
+test "a feel is listed in its turn, isn't counted as a test, and can be taken back" {
+  answers = `[{"felt_fine":"right_hand"},{"observed":{"test":"hang"}},{"felt_fine":"back"}]`
+  tab = open_tab("/")
+  tab.store(:session, "inquiry", "\{\"stet_version\":2,\"answers\":{answers}}")
+  tab.reload()
+  expect tab.texts(css(".said"))
+    == ["Right hand string: Feels fine", "Level hang: Couldn't tell", "Back string: Feels fine"]
+  expect tally(tab) == "10 of 14 in play" and prompt(tab)[0].starts_with("Test 2 ")
+
+  press_each(tab, ["Take back right hand string, restores 2"])
+  expect tab.texts(css(".said")) == ["Level hang: Couldn't tell", "Back string: Feels fine"]
+}

@@ -2,10 +2,10 @@
 // are worked out from the answers each time, so the two can't drift apart.
 import json { Json }
 import ./key { Sign, Test, sign_of, sound_sign }
-import ./rig { Fault }
+import ./rig { Fault, String, trouble_with }
 
 // `seen` is none if the puppeteer couldn't tell.
-pub data Observation { key test: Test, seen: Sign? }
+pub data Observation { test: Test, seen: Sign? }
   where if seen is some(sign) { test.signs.has(sign) }, "must be a sign that its test offers"
 
 Observation is Json
@@ -17,28 +17,81 @@ pub fn Observation.rules_out(self, fault: Fault) -> Bool {
 // He did something that a sound king doesn't.
 pub fn Observation.looks_wrong(self) -> Bool { @seen is some(sign) and sign != sound_sign(@test) }
 
+pub type Answer = observed(Observation) | felt_fine(String)
+
+Answer is Json
+
+// What an answer is about.
+pub type Topic = test(Test) | string(String)
+
+pub fn Answer.topic(self) -> Topic {
+  match self {
+    :observed(it) => :test(it.test)
+    :felt_fine(string) => :string(string)
+  }
+}
+
+pub fn Answer.rules_out(self, fault: Fault) -> Bool {
+  match self {
+    :observed(it) => it.rules_out(fault)
+    :felt_fine(string) => fault.strings == [string]
+  }
+}
+
+// The answer would be right, if he had this fault and no other.
+pub spec fn fits(fault: Fault, answer: Answer) -> Bool {
+  match answer {
+    :observed(it) => it.seen is none or it.seen == sign_of(it.test, fault)
+    :felt_fine(string) => trouble_with(string, fault) is none | some(:crossed)
+  }
+}
+
 // `put_aside` has the answers that stood when the repair was recorded.
-pub type Repair { pub readonly fault: Fault, pub readonly put_aside: List<Observation> }
-  // They may come back, so no test has two answers here either.
+pub type Repair { pub readonly fault: Fault, pub readonly put_aside: List<Answer> }
+  // They may come back, so no topic has two answers here either.
+  // allow(slow-guard): There are 15 topics, so any 16th answer fails this at once.
+  claim every later in 0..@put_aside.size {
+    every earlier in 0..later { @put_aside[earlier].topic() != @put_aside[later].topic() }
+  }
+
+pub Repair is Json {
+  version = 2
+  fn upgrade(take old: RepairV1) -> Repair {
+    Repair { fault: old.fault, put_aside: old.put_aside.map(it => Answer.observed(it)) }
+  }
+}
+
+// `answers` has only those since the last repair. The oldest repair comes first.
+pub type Inquiry { pub readonly answers: List<Answer>, pub readonly repairs: List<Repair> = [] }
+  // No topic has two answers.
+  // allow(slow-guard): There are 15 topics, so any 16th answer fails this at once.
+  claim every later in 0..@answers.size {
+    every earlier in 0..later { @answers[earlier].topic() != @answers[later].topic() }
+  }
+
+pub Inquiry is Json {
+  is_saved = true
+  version = 2
+  fn upgrade(take old: InquiryV1) -> Inquiry {
+    Inquiry { answers: old.answers.map(it => Answer.observed(it)), repairs: old.repairs }
+  }
+}
+
+// These two are what was saved before there were feels.
+type RepairV1 { fault: Fault, put_aside: List<Observation> }
   // allow(slow-guard): There are nine tests, so any tenth answer fails this at once.
   claim every later in 0..@put_aside.size {
     every earlier in 0..later { @put_aside[earlier].test != @put_aside[later].test }
   }
 
-pub Repair is Json
-
-// `answers` has only those since the last repair. The oldest repair comes first.
-pub type Inquiry {
-  pub readonly answers: List<Observation>,
-  pub readonly repairs: List<Repair> = [],
-}
-  // No test has two answers.
+type InquiryV1 { answers: List<Observation>, repairs: List<Repair> = [] }
   // allow(slow-guard): There are nine tests, so any tenth answer fails this at once.
   claim every later in 0..@answers.size {
     every earlier in 0..later { @answers[earlier].test != @answers[later].test }
   }
 
-pub Inquiry is Json
+pub RepairV1 is Json
+pub InquiryV1 is Json
 
 pub fn Inquiry.new() -> Inquiry {
   claim every fault: Fault { result.is_in_play(fault) }
@@ -53,9 +106,9 @@ pub fn Inquiry.is_fresh(self) -> Bool {
 }
 
 pub fn Inquiry.has_answered(self, test: Test) -> Bool {
-  claim result == (any answer in @answers { answer.test == test })
+  claim result == (any answer in @answers { answer.topic() == :test(test) })
 
-  @answers.any(answer => answer.test == test)
+  @answers.any(answer => answer.topic() == :test(test))
 }
 
 pub fn Inquiry.is_in_play(self, fault: Fault) -> Bool {
@@ -65,9 +118,7 @@ pub fn Inquiry.is_in_play(self, fault: Fault) -> Bool {
 pub fn Inquiry.suspects(self) -> List<Fault> {
   // A fault stays in play exactly as long as it fits every answer since the last repair.
   claim every fault: Fault {
-    result.has(fault) == (every answer in @answers {
-      answer.seen is none or answer.seen == sign_of(answer.test, fault)
-    })
+    result.has(fault) == (every answer in @answers { fits(fault, answer) })
   }
 
   // None is listed twice, so the page can show its size as a count.
@@ -81,7 +132,7 @@ pub fn Inquiry.give(edit self, answer: Observation) {
   claim if old @has_answered(answer.test) {
     @answers == old @answers
   } else {
-    @answers == old @answers + [answer]
+    @answers == old @answers + [Answer.observed(answer)]
   }
 
   claim @repairs == old @repairs
@@ -91,37 +142,55 @@ pub fn Inquiry.give(edit self, answer: Observation) {
     every fault: Fault { @suspects().has(fault) == (old self).suspects().has(fault) }
   }
 
-  if not @has_answered(answer.test) { @answers.push(answer) }
+  if not @has_answered(answer.test) { @answers.push(:observed(answer)) }
 }
 
-// The faults that are out of play because of this test's answer, and no other.
-pub fn Inquiry.cleared_only_by(self, test: Test) -> List<Fault> {
+pub fn Inquiry.can_feel(self, string: String) -> Bool {
+  claim result
+    == (any fault in @suspects() { trouble_with(string, fault) is some(:slack) | some(:snapped) })
+
+  @suspects().any(fault => Answer.felt_fine(string).rules_out(fault))
+}
+
+// Says that a string feels fine. That's ignored unless it clears a suspect.
+pub fn Inquiry.feel(edit self, string: String) {
+  claim if old @can_feel(string) {
+    @answers == old @answers + [Answer.felt_fine(string)] and @repairs == old @repairs
+  } else {
+    self == old self
+  }
+
+  if @can_feel(string) { @answers.push(:felt_fine(string)) }
+}
+
+// The faults that are out of play because of this topic's answer, and no other.
+pub fn Inquiry.cleared_only_by(self, topic: Topic) -> List<Fault> {
   claim every fault: Fault {
     result.has(fault)
       == (not @suspects().has(fault)
         and (every answer in @answers {
-          if answer.rules_out(fault) { answer.test == test }
+          if answer.rules_out(fault) { answer.topic() == topic }
         }))
   }
 
-  Fault.all.filter(fault => not @is_in_play(fault) and @fits_all_but(test, fault))
+  Fault.all.filter(fault => not @is_in_play(fault) and @fits_all_but(topic, fault))
 }
 
-fn Inquiry.fits_all_but(self, test: Test, fault: Fault) -> Bool {
-  @answers.all(answer => answer.test == test or not answer.rules_out(fault))
+fn Inquiry.fits_all_but(self, topic: Topic, fault: Fault) -> Bool {
+  @answers.all(answer => answer.topic() == topic or not answer.rules_out(fault))
 }
 
-pub fn Inquiry.take_back(edit self, test: Test) {
-  claim @answers == (old @answers).filter(answer => answer.test != test)
+pub fn Inquiry.take_back(edit self, topic: Topic) {
+  claim @answers == (old @answers).filter(answer => answer.topic() != topic)
   claim @repairs == old @repairs
 
   // Taking back an answer restores just the suspects that it removed.
   claim every fault: Fault {
     @suspects().has(fault)
-      == ((old self).suspects().has(fault) or (old self).cleared_only_by(test).has(fault))
+      == ((old self).suspects().has(fault) or (old self).cleared_only_by(topic).has(fault))
   }
 
-  @answers.retain(answer => answer.test != test)
+  @answers.retain(answer => answer.topic() != topic)
 }
 
 // The answers so far were about him before the repair, so they're put aside.
@@ -152,7 +221,7 @@ pub fn Inquiry.take_back_repair(edit self) {
 fn given_and_taken_back(before: Inquiry, answer: Observation) -> Inquiry {
   var inquiry = before
   inquiry.give(answer)
-  inquiry.take_back(answer.test)
+  inquiry.take_back(:test(answer.test))
   inquiry
 }
 
@@ -164,9 +233,6 @@ pub proof fn taking_back_undoes_giving(before: Inquiry, answer: Observation) {
 // The harm to avoid is mending the wrong string. Someone who reports only what they see, or that
 // they can't tell, never has the real fault cleared.
 pub proof fn the_real_fault_is_never_cleared(inquiry: Inquiry, real: Fault) {
-  require every answer in inquiry.answers {
-    if answer.seen is some(sign) { sign == sign_of(answer.test, real) }
-  }
-
+  require every answer in inquiry.answers { fits(real, answer) }
   claim inquiry.suspects().has(real)
 }

@@ -24,18 +24,18 @@ test "a second answer to a test is ignored" {
 
 test "taking back an early answer leaves out what a later one also rules out" {
   var inquiry = answered([(:hang, :foot_drags), (:left_step, :left_high)])
-  expect inquiry.cleared_only_by(:hang).size == 9
-  expect inquiry.cleared_only_by(:left_step) == [:left_knee_slack, :left_knee_snapped]
+  expect inquiry.cleared_only_by(:test(:hang)).size == 9
+  expect inquiry.cleared_only_by(:test(:left_step)) == [:left_knee_slack, :left_knee_snapped]
 
-  inquiry.take_back(:hang)
+  inquiry.take_back(:test(:hang))
   expect inquiry.suspects().size == 11
   expect not inquiry.is_in_play(:knees_crossed)
 }
 
 test "taking back an answer that was never given changes nothing" {
   var inquiry = answered([(:hang, :foot_drags)])
-  expect inquiry.cleared_only_by(:nod).is_empty()
-  inquiry.take_back(:nod)
+  expect inquiry.cleared_only_by(:test(:nod)).is_empty()
+  inquiry.take_back(:test(:nod))
   expect inquiry.suspects() == knee_faults
 }
 
@@ -83,4 +83,27 @@ test "a saved repair is read back only if its fault and its answers can be trust
     (`{"test":"hang"}`, `{"test":"hang","seen":"nods"}`),
   )
   expect json.try_decode<Inquiry>(saved.replace(good, bad)) is none
+}
+
+test "a feel clears just its string's two faults, and can't be given twice" {
+  string = each(String.all)
+  var inquiry = Inquiry()
+  for _ in 0..2 { inquiry.feel(string) }
+  expect inquiry.answers == [Answer.felt_fine(string)]
+  expect Fault.all.filter(fault => not inquiry.is_in_play(fault)).map(fault => "{fault.title}")
+    == ["{string.label} string slack", "{string.label} string snapped"]
+}
+
+test "a saved feel is read back in its turn, unless it's repeated or names no string" {
+  var inquiry = Inquiry()
+  inquiry.feel(:back)
+  inquiry.record_repair(:back_slack)
+  inquiry.feel(:head)
+  inquiry.give(Observation { test: :hang, seen: none })
+  saved = json.encode(inquiry)
+  expect json.try_decode<Inquiry>(saved) == inquiry
+
+  feel = each(`{"felt_fine":"head"}`, `{"felt_fine":"back"}`)
+  expect json.try_decode<Inquiry>(saved.replace(feel, `{"felt_fine":"nose"}`)) is none
+  expect json.try_decode<Inquiry>(saved.replace(feel, "{feel},{feel}")) is none
 }

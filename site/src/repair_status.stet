@@ -1,5 +1,5 @@
 // How each repair has fared in the tests since it was recorded.
-import ./inquiry { Observation, Inquiry }
+import ./inquiry { Answer, Inquiry, fits }
 import ./key { sign_of, sound_sign, telltale }
 import ./rig { Fault }
 import ./verdict { stage_of }
@@ -11,18 +11,20 @@ pub table Status | label: Str {
 }
 
 // He did what a sound king does, in a test that would have shown the fault.
-spec fn has_a_pass(answers: [Observation], fault: Fault) -> Bool {
+spec fn has_a_pass(answers: [Answer], fault: Fault) -> Bool {
   any answer in answers {
-    answer.seen == sound_sign(answer.test)
-      and sign_of(answer.test, fault) != sound_sign(answer.test)
+    answer is :observed(it)
+      and it.seen == sound_sign(it.test)
+      and sign_of(it.test, fault) != sound_sign(it.test)
   }
 }
 
-spec fn has_a_failed_check(answers: [Observation], fault: Fault) -> Bool {
+spec fn has_a_failed_check(answers: [Answer], fault: Fault) -> Bool {
   any answer in answers {
-    answer.test == telltale(fault)
-      and answer.seen is not none
-      and answer.seen != sound_sign(answer.test)
+    answer is :observed(it)
+      and it.test == telltale(fault)
+      and it.seen is not none
+      and it.seen != sound_sign(it.test)
   }
 }
 
@@ -48,13 +50,14 @@ pub fn status_of(inquiry: Inquiry, place: Int) -> Status {
 
   fault = inquiry.repairs[place].fault
   check = telltale(fault)
-  if answers_after(inquiry, place).any(answer => answer.test == check and answer.looks_wrong()) {
+  if answers_after(inquiry, place)
+      .any(answer => answer is :observed(it) and it.test == check and it.looks_wrong()) {
     return :failed
   }
 
   for since in place..inquiry.repairs.size {
     if answers_after(inquiry, since)
-        .any(answer => answer.rules_out(fault) and not answer.looks_wrong()) {
+        .any(answer => answer is :observed(it) and it.rules_out(fault) and not it.looks_wrong()) {
       return :passed
     }
   }
@@ -63,7 +66,7 @@ pub fn status_of(inquiry: Inquiry, place: Int) -> Status {
 }
 
 // The answers between one repair and the next.
-fn answers_after(inquiry: Inquiry, place: Int) -> [Observation] {
+fn answers_after(inquiry: Inquiry, place: Int) -> [Answer] {
   if place + 1 < inquiry.repairs.size {
     inquiry.repairs[place + 1].put_aside
   } else {
@@ -71,10 +74,8 @@ fn answers_after(inquiry: Inquiry, place: Int) -> [Observation] {
   }
 }
 
-spec fn are_right(answers: [Observation], real: Fault) -> Bool {
-  every answer in answers {
-    answer.seen is none or answer.seen == sign_of(answer.test, real)
-  }
+spec fn are_right(answers: [Answer], real: Fault) -> Bool {
+  every answer in answers { fits(real, answer) }
 }
 
 // The harm to avoid is trusting a repair that didn't work. If he has had the fault ever since,

@@ -1,6 +1,8 @@
+import ./inquiry { Observation }
 import ./key { Sign, Test }
+import ./rig { String }
 
-type Event = mend(Fault) | saw(Test, Sign) | unclear(Test) | take_back(Test)
+type Event = mend(Fault) | saw(Test, Sign) | unclear(Test) | feel(String) | take_back(Test)
 
 fn statuses(events: [Event]) -> List<Status> {
   var inquiry = Inquiry()
@@ -9,7 +11,8 @@ fn statuses(events: [Event]) -> List<Status> {
       :mend(fault) => inquiry.record_repair(fault)
       :saw(test, sign) => inquiry.give(Observation { test, seen: sign })
       :unclear(test) => inquiry.give(Observation { test, seen: none })
-      :take_back(test) => inquiry.take_back(test)
+      :feel(string) => inquiry.feel(string)
+      :take_back(test) => inquiry.take_back(:test(test))
     }
   }
 
@@ -51,4 +54,9 @@ test "a later repair's check can pass an earlier repair, but can't fail it" {
   expect statuses([knee, knee, steps_high]) == [:passed, :passed]
   expect statuses([knee, knee, steps_little]) == [:not_checked, :failed]
   expect statuses([knee, steps_high, knee, steps_little]) == [:passed, :failed]
+}
+
+test "a feel doesn't pass a repair, even once it's been put aside" {
+  expect statuses([knee, :feel(:left_knee)]) == [:not_checked]
+  expect statuses([knee, :feel(:left_knee), head]) == [:not_checked, :not_checked]
 }

@@ -1,12 +1,11 @@
 // All that a button or a key can ask of the inquiry, and what each request does to it.
-import ./inquiry { Observation, Inquiry }
-import ./key { Test }
+import ./inquiry { Answer, Inquiry, Observation, Topic }
 import ./rig { Fault }
 import ./verdict { open_test }
 
 pub type Request =
   | give(Observation)
-  | take_back(Test)
+  | take_back(Topic)
   | take_back_last
   | record_repair(Fault)
   | take_back_repair
@@ -27,11 +26,11 @@ spec fn is_as_before_repair(inquiry: Inquiry, mended: Inquiry) -> Bool {
 pub fn outcome(before: Inquiry, asked: Request) -> Inquiry {
   claim match asked {
     :give(answer) => if open_test(before) == answer.test {
-      result.answers == before.answers + [answer]
+      result.answers == before.answers + [Answer.observed(answer)]
     } else {
       result == before
     }
-    :take_back(test) => result.answers == before.answers.filter(answer => answer.test != test)
+    :take_back(topic) => result.answers == before.answers.filter(answer => answer.topic() != topic)
     :take_back_last => if ends_with_repair(before) {
       is_as_before_repair(result, before)
     } else {
@@ -59,16 +58,16 @@ pub fn outcome(before: Inquiry, asked: Request) -> Inquiry {
     result.answers.has(lost)
       or (result.repairs.last() is some(last) and last.put_aside.has(lost))
       or asked is :start_over
-      or asked == :take_back(lost.test)
+      or asked == :take_back(lost.topic())
       or (asked is :take_back_last and before.answers.last() == lost)
   }
 
   var inquiry = before
   match asked {
     :give(answer) => if open_test(before) == answer.test { inquiry.give(answer) }
-    :take_back(test) => inquiry.take_back(test)
+    :take_back(topic) => inquiry.take_back(topic)
     :take_back_last => if before.answers.last() is some(last) {
-      inquiry.take_back(last.test)
+      inquiry.take_back(last.topic())
     } else {
       inquiry.take_back_repair()
     }

@@ -11,6 +11,8 @@ pub table String | label: Str   | route: Str {
   right_knee     | "Right knee" | "From the end of the leg bar on his right, down to his right knee"
 }
 
+pub String is Json
+
 pub type Trouble = slack | snapped | crossed
 
 pub table Fault      | trouble: Trouble | strings: [String]         | title: Str {

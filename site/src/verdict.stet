@@ -1,6 +1,6 @@
 // Where an inquiry has got to, and what could still be done about it.
 import ./choice { next_test, separates }
-import ./inquiry { Inquiry }
+import ./inquiry { Inquiry, fits }
 import ./key { Test, sign_of, sound_sign }
 import ./rig { Fault }
 
@@ -16,7 +16,7 @@ pub type Stage =
 // Every answer is one that could be given about a king with nothing wrong.
 spec fn looks_sound(inquiry: Inquiry) -> Bool {
   every answer in inquiry.answers {
-    answer.seen is none or answer.seen == sound_sign(answer.test)
+    if answer is :observed(it) { it.seen is none or it.seen == sound_sign(it.test) }
   }
 }
 
@@ -91,8 +91,9 @@ pub fn stage_of(inquiry: Inquiry) -> Stage {
 pub proof fn the_all_clear_is_earned(inquiry: Inquiry, fault: Fault) {
   require stage_of(inquiry) is :all_clear | :ready
   claim any answer in inquiry.answers {
-    answer.seen == sound_sign(answer.test)
-      and sign_of(answer.test, fault) != sound_sign(answer.test)
+    answer is :observed(it)
+      and it.seen == sound_sign(it.test)
+      and sign_of(it.test, fault) != sound_sign(it.test)
   }
 }
 
@@ -106,10 +107,7 @@ pub proof fn a_mended_king_is_not_accused_untried(inquiry: Inquiry, fault: Fault
 
 // Whatever was skipped or taken back, right answers never end in a verdict that misses his fault.
 pub proof fn right_answers_get_the_right_verdict(inquiry: Inquiry, real: Fault) {
-  require every answer in inquiry.answers {
-    answer.seen is none or answer.seen == sign_of(answer.test, real)
-  }
-
+  require every answer in inquiry.answers { fits(real, answer) }
   claim match stage_of(inquiry) {
     :checking(_) | :asking(_) => true
     :found(fault) => fault == real
@@ -125,7 +123,9 @@ pub proof fn look_alikes_stay_together(inquiry: Inquiry, a: Fault, b: Fault) {
 }
 
 spec fn was_unclear(test: Test, inquiry: Inquiry) -> Bool {
-  any answer in inquiry.answers { answer.test == test and answer.seen is none }
+  any answer in inquiry.answers {
+    answer is :observed(it) and it.test == test and it.seen is none
+  }
 }
 
 // Whichever suspect is the real one, this test would tell him from a sound king.
@@ -136,7 +136,11 @@ spec fn shows_every_suspect(test: Test, inquiry: Inquiry) -> Bool {
 fn unclear_tests(inquiry: Inquiry) -> List<Test> {
   claim every test: Test { result.has(test) == was_unclear(test, inquiry) }
 
-  inquiry.answers.filter(answer => answer.seen is none).map(answer => answer.test)
+  inquiry.answers.filter_map(answer => if answer is :observed(it) and it.seen is none {
+    it.test
+  } else {
+    none
+  })
 }
 
 // The tests that the puppeteer couldn't tell about, and that would narrow the suspects.
@@ -151,7 +155,7 @@ pub fn worth_retrying(inquiry: Inquiry) -> List<Test> {
 fn has_seen_trouble(inquiry: Inquiry) -> Bool {
   claim result == not looks_sound(inquiry)
 
-  inquiry.answers.any(answer => answer.looks_wrong())
+  inquiry.answers.any(answer => answer is :observed(it) and it.looks_wrong())
 }
 
 // A fault can be the last one left without ever having shown itself, as happens when nothing is
@@ -255,7 +259,7 @@ pub proof fn a_sound_king_meets_no_dead_end(inquiry: Inquiry) {
 
 fn taken_back(before: Inquiry, test: Test) -> Inquiry {
   var inquiry = before
-  inquiry.take_back(test)
+  inquiry.take_back(:test(test))
   inquiry
 }
 
@@ -268,7 +272,10 @@ pub proof fn a_retry_brings_its_own_test(inquiry: Inquiry, test: Test) {
 
   after = taken_back(inquiry, test)
   prove was_unclear(test, inquiry)
-  prove every answer in inquiry.answers { answer.test != test or answer.seen is none }
+  prove every answer in inquiry.answers {
+    if answer is :observed(it) { it.test != test or it.seen is none }
+  }
+
   prove every fault: Fault { after.is_in_play(fault) == inquiry.is_in_play(fault) }
   same_suspects(Fault.all, inquiry, after)
   prove after.suspects() == inquiry.suspects()

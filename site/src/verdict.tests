@@ -29,7 +29,7 @@ fn see_through(edit inquiry: Inquiry, real: Fault?, unclear: Int) {
   }
 
   while retries(inquiry).last() is some(test) {
-    inquiry.take_back(test)
+    inquiry.take_back(:test(test))
     expect open_test(inquiry) == test
     inquiry.give(Observation { test, seen: truth(test, real) })
   }
@@ -62,7 +62,7 @@ test "a check that's taken back is open again, even if the other answers clear e
     inquiry.give(Observation { test, seen: sound_sign(test) })
   }
 
-  inquiry.take_back(:look_up)
+  inquiry.take_back(:test(:look_up))
   expect inquiry.suspects().is_empty()
   expect stage_of(inquiry) == :checking(:look_up) and open_test(inquiry) == :look_up
 }
