@@ -51,6 +51,11 @@ live prompt = match session.stage {
     heading: "His strings seem sound",
     detail: "Every fault is cleared. If he still moves badly, look for a stiff joint or a caught costume.",
   }
+  :not_ready(_) => Prompt {
+    legend: "Not ready yet",
+    heading: "He still has a test to pass",
+    detail: "After a repair, even a string that feels fine has to pass a test. Retry one where you couldn't tell.",
+  }
   :no_fit => Prompt {
     legend: "No match",
     heading: "No single fault fits",
@@ -102,6 +107,7 @@ pub view Desk() {
       <RepairNote fault={fault} has_key={true}/>
     }
     :tied(faults) => <Tie faults={faults}/>
+    :not_ready(retries) => <Retries tests={retries}/>
     :checking(_) | :asking(_) | :all_clear | :ready | :no_fit => {}
   }
   if session.stage is :found(_) | :tied(_) {

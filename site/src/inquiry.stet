@@ -38,6 +38,11 @@ pub fn Answer.rules_out(self, fault: Fault) -> Bool {
   }
 }
 
+// He did what a sound king does, in a test that would have shown the fault. A feel isn't a test.
+pub fn Answer.is_pass_for(self, fault: Fault) -> Bool {
+  self is :observed(it) and it.rules_out(fault) and not it.looks_wrong()
+}
+
 // The answer would be right, if he had this fault and no other.
 pub spec fn fits(fault: Fault, answer: Answer) -> Bool {
   match answer {

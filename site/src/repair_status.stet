@@ -56,10 +56,7 @@ pub fn status_of(inquiry: Inquiry, place: Int) -> Status {
   }
 
   for since in place..inquiry.repairs.size {
-    if answers_after(inquiry, since)
-        .any(answer => answer is :observed(it) and it.rules_out(fault) and not it.looks_wrong()) {
-      return :passed
-    }
+    if answers_after(inquiry, since).any(answer => answer.is_pass_for(fault)) { return :passed }
   }
 
   :not_checked

@@ -11,6 +11,7 @@ pub type Stage =
   | tied(List<Fault>)
   | all_clear
   | ready
+  | not_ready(retries: List<Test>)
   | no_fit
 
 // Every answer is one that could be given about a king with nothing wrong.
@@ -44,6 +45,32 @@ fn due_check(inquiry: Inquiry) -> Test? {
   if inquiry.has_answered(test) { none } else { test }
 }
 
+// The test would show a fault for which he hasn't passed one since the last repair.
+spec fn is_owed(test: Test, inquiry: Inquiry) -> Bool {
+  any fault: Fault {
+    sign_of(test, fault) != sound_sign(test)
+      and (every answer in inquiry.answers { not answer.is_pass_for(fault) })
+  }
+}
+
+// A feel puts out lamps, but after a repair he isn't ready while any of these is left.
+fn owed_tests(inquiry: Inquiry) -> List<Test> {
+  claim every test: Test { result.has(test) == is_owed(test, inquiry) }
+
+  unpassed = Fault.all.filter(fault => not inquiry.answers.any(answer => answer.is_pass_for(fault)))
+  Test.all.filter(test => unpassed.any(fault => sign_of(test, fault) != sound_sign(test)))
+}
+
+fn next_owed_test(inquiry: Inquiry) -> Test? {
+  claim if result is some(test) {
+    not inquiry.has_answered(test) and is_owed(test, inquiry)
+  } else {
+    every test: Test { inquiry.has_answered(test) or not is_owed(test, inquiry) }
+  }
+
+  owed_tests(inquiry).first_where(test => not inquiry.has_answered(test))
+}
+
 pub fn stage_of(inquiry: Inquiry) -> Stage {
   // No verdict comes ahead of a check, whatever other answers stand.
   claim every test: Test { (result == :checking(test)) == (due_check(inquiry) == test) }
@@ -52,8 +79,14 @@ pub fn stage_of(inquiry: Inquiry) -> Stage {
   spec is_cleared = is_checked and inquiry.suspects().is_empty()
   spec is_mended = not inquiry.repairs.is_empty()
   claim (result is :all_clear) == (is_cleared and looks_sound(inquiry) and not is_mended)
-  claim (result is :ready) == (is_cleared and looks_sound(inquiry) and is_mended)
   claim (result is :no_fit) == (is_cleared and not looks_sound(inquiry))
+
+  // If only a feel has cleared some fault, its tests are asked, and then offered for a retry.
+  spec seems_ready = is_cleared and looks_sound(inquiry) and is_mended
+  spec is_owing = seems_ready and (any test: Test { is_owed(test, inquiry) })
+  claim (result is :ready) == (seems_ready and not is_owing)
+  claim (result is :not_ready(_)) == (is_owing and next_owed_test(inquiry) is none)
+  claim if result is :not_ready(retries) { retries == owed_tests(inquiry) }
 
   // After a repair, a confirming test is asked as an ordinary one.
   spec is_confirming = is_mended and looks_sound(inquiry) and revealing_test(inquiry) is not none
@@ -63,6 +96,7 @@ pub fn stage_of(inquiry: Inquiry) -> Stage {
   claim if result is :asking(test) {
     next_test(inquiry) == test
       or (next_test(inquiry) is none and is_confirming and revealing_test(inquiry) == test)
+      or (is_owing and next_owed_test(inquiry) == test)
   }
 
   // A tie has every suspect in it, and no test that's left could separate them.
@@ -76,7 +110,10 @@ pub fn stage_of(inquiry: Inquiry) -> Stage {
   suspects = inquiry.suspects()
   if suspects.is_empty() {
     if has_seen_trouble(inquiry) { return :no_fit }
-    return if inquiry.repairs.is_empty() { :all_clear } else { :ready }
+    if inquiry.repairs.is_empty() { return :all_clear }
+    if next_owed_test(inquiry) is some(test) { return :asking(test) }
+    retries = owed_tests(inquiry)
+    return if retries.is_empty() { :ready } else { :not_ready(retries) }
   }
 
   if next_test(inquiry) is some(test) { return :asking(test) }
@@ -112,7 +149,7 @@ pub proof fn right_answers_get_the_right_verdict(inquiry: Inquiry, real: Fault) 
     :checking(_) | :asking(_) => true
     :found(fault) => fault == real
     :tied(faults) => faults.has(real)
-    :all_clear | :ready | :no_fit => false
+    :all_clear | :ready | :not_ready(_) | :no_fit => false
   }
 }
 
@@ -221,7 +258,9 @@ pub fn open_test(inquiry: Inquiry) -> Test? {
   claim if result is some(test) { not inquiry.has_answered(test) }
   claim result == match stage_of(inquiry) {
     :checking(_) => due_check(inquiry)
-    :asking(_) => if next_test(inquiry) is none {
+    :asking(_) => if inquiry.suspects().is_empty() {
+      next_owed_test(inquiry)
+    } else if next_test(inquiry) is none {
       revealing_test(inquiry)
     } else {
       next_test(inquiry)

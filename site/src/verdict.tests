@@ -1,7 +1,9 @@
 import ./inquiry { Observation }
+import ./rig { String }
 
 // The retries that the page has buttons for.
 fn retries(inquiry: Inquiry) -> List<Test> {
+  if stage_of(inquiry) is :not_ready(tests) { return tests }
   if open_test(inquiry) is none {
     worth_retrying(inquiry) + confirming_retries(inquiry)
   } else {
@@ -65,4 +67,42 @@ test "a check that's taken back is open again, even if the other answers clear e
   inquiry.take_back(:test(:look_up))
   expect inquiry.suspects().is_empty()
   expect stage_of(inquiry) == :checking(:look_up) and open_test(inquiry) == :look_up
+}
+
+// Each bit of `felt` says whether one string feels fine.
+fn feel_each(edit inquiry: Inquiry, felt: Int) {
+  for string in String.all {
+    if (felt >> Int(string)) % 2 == 1 { inquiry.feel(string) }
+  }
+}
+
+test "whichever strings feel fine, a mended king is ready just once he has passed for every fault" {
+  felt = each(0..(1 << String.all.size))
+  for unclear in 0..(1 << Test.all.size) {
+    var inquiry = Inquiry()
+    inquiry.record_repair(Fault.all[(felt + unclear) % Fault.all.size])
+    feel_each(edit inquiry, felt)
+    see_through(edit inquiry, none, unclear)
+
+    // If it took a retry to put out the last lamp, the felt strings' tests are still to come.
+    see_through(edit inquiry, none, unclear)
+    expect stage_of(inquiry) == :ready
+
+    for string in String.all { inquiry.take_back(:string(string)) }
+    expect inquiry.suspects().is_empty()
+  }
+}
+
+test "whichever sound strings feel fine, the key ends in the right verdict" (
+  real: Fault?,
+  felt: List<String>,
+  unclear: u16,
+) {
+  var inquiry = Inquiry()
+  for string in felt {
+    if rig.trouble_with(string, real) is none | some(:crossed) { inquiry.feel(string) }
+  }
+
+  see_through(edit inquiry, real, unclear)
+  expect stage_of(inquiry) == right_verdict(real) and not is_unconfirmed(inquiry)
 }
