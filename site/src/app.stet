@@ -22,9 +22,10 @@ claim before session.move_to(changed) {
   any request.outcome(was, _) returned made { was == session.current and made == changed }
 }
 
-// The lamps, the drawing and the switches leave it alone, and so does all of a card but its note.
+// The lamps, the drawing and the switches leave it alone, and a card has just two ways to it.
 claim never uses session.carry_out except [
   desk.Desk,
+  fault_card.feel,
   history.History,
   keyboard.press,
   repair_note.record,

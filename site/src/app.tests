@@ -195,6 +195,10 @@ test "after any fumbling in the dark, the lamps agree with the answers that are 
 }
 
 fn could_say(fault: Fault, line: Str) -> Bool {
+  if line.strip_suffix(": Feels fine") is some(string) {
+    return not fault.title.starts_with(string)
+  }
+
   line.ends_with("Couldn't tell")
     or key.Test.all.any(test => line == "{test.title}: {key.sign_of(test, fault).label}")
 }

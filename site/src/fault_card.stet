@@ -4,7 +4,7 @@ import widgets/dialog
 import ./demonstration { Demonstration }
 import ./key { Test, sign_of, sound_sign }
 import ./repair_note { RepairNote }
-import ./rig { Fault }
+import ./rig { Fault, String }
 import ./session
 
 var opened: Fault? = none
@@ -36,6 +36,12 @@ view FaultCard(fault: Fault) {
         <Icon name={icons.x}/>
       </button>
     </div>
+    if fault.strings is [string] and session.current.can_feel(string) {
+      <button class="feel" on.click={if feel(string) { close() }}>
+        <Icon name={icons.pointer}/>
+        "This string feels fine"
+      </button>
+    }
     <div class="contents">
       <div class="picture">
         <Demonstration test={key.telltale(fault)} fault={fault} suspects={[fault]}/>
@@ -55,3 +61,6 @@ view FaultCard(fault: Fault) {
     </div>
   </dialog.Dialog>
 }
+
+// A claim in app.stet makes this a card's only way to change the inquiry, apart from its note.
+fn feel(string: String) -> Bool { session.carry_out(:feel(string)) }

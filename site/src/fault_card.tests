@@ -1,5 +1,5 @@
-import test_tabs { css, open_tab }
-import ./steps { press_each }
+import test_tabs { css, open_tab, wait }
+import ./steps { feels_fine, lamp, press_each }
 
 with test_tabs
 
@@ -40,4 +40,61 @@ test "a double click that closes a card doesn't press the answer beneath it" {
   expect tab.bounding_box("Close").overlaps(beneath)
   tab.double_click("Close")
   expect tab.count(css("dialog")) == 0 and steps.tally(tab) == "14 of 14 in play"
+}
+
+test "each card but a crossed pair's crosses off its own string, and closes" {
+  fault = each(Fault.all)
+  tab = open_tab("/")
+  tab.set_frame_rate(1)
+  press_each(tab, [lamp(fault)])
+  expect tab.is_visible(feels_fine) == (fault.trouble != :crossed)
+  if fault.trouble == :crossed { return }
+
+  press_each(tab, [feels_fine])
+  (string, _) = fault.title.cut_last(' ')
+  expect tab.count(css("dialog")) == 0 and tab.texts(css(".said")) == ["{string}: Feels fine"]
+  expect steps.lit_lamps(tab) == Fault.all.filter(other => not other.title.starts_with(string))
+
+  press_each(tab, [lamp(fault)])
+  expect tab.texts(css(".standing")) == ["Cleared by feel"] and not tab.is_visible(feels_fine)
+}
+
+test "a card stays open if its feel came too soon to be taken" {
+  tab = open_tab("/")
+  for target in ["His head droops", lamp(:head_slack), feels_fine] { tab.click(target) }
+  expect tab.count(css(".said")) == 1 and tab.count(css("dialog")) == 1
+}
+
+test "a double tap crosses off one string, and presses nothing else" {
+  tab = open_tab("/")
+  tab.resize(each(390, 1280), 700)
+  press_each(tab, [lamp(:head_slack)])
+  tab.double_click(feels_fine)
+  wait(session.settle_time)
+  expect tab.texts(css(".said")) == ["Head string: Feels fine"] and tab.count(css("dialog")) == 0
+}
+
+test "on a phone, a feel needs no scrolling, and brings the verdict that it changes into view" {
+  (width, height) = each((320, 480), (740, 360))
+  tab = open_tab("/")
+  tab.resize(width, height)
+  press_each(tab, ["One foot drags", "Neither one"])
+  press_each(tab, [each(lamp(:left_knee_slack), "Left knee string slack")])
+  box = tab.bounding_box(feels_fine)
+  expect 0.0 <= box.y <= F64(height) - box.height
+
+  press_each(tab, [feels_fine])
+  expect steps.prompt(tab)[0] == "No match" and tab.bounding_box(css(".prompt")).y >= 0.0
+
+  // The keys still work, even if the button that opened the card has gone.
+  tab.press("backspace")
+  expect steps.prompt(tab)[1] == "Left knee string snapped"
+}
+
+test "a double click that opens a card doesn't cross off its string" {
+  tab = open_tab("/")
+  tab.resize(1100, 760)
+  beneath = tab.bounding_box(lamp(:head_snapped))
+  tab.double_click(lamp(:head_snapped))
+  expect tab.bounding_box(feels_fine).overlaps(beneath) and tab.count(css(".said")) == 0
 }

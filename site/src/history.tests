@@ -148,3 +148,11 @@ test "a feel is listed in its turn, isn't counted as a test, and can be taken ba
   press_each(tab, ["Take back right hand string, restores 2"])
   expect tab.texts(css(".said")) == ["Level hang: Couldn't tell", "Back string: Feels fine"]
 }
+
+test "Undo brings back a feel, and the offer goes once there's a new one" {
+  tab = open_tab("/")
+  press_each(tab, [lamp(:head_slack), steps.feels_fine, "Start over", "Undo"])
+  expect tab.texts(css(".said")) == ["Head string: Feels fine"]
+  press_each(tab, ["Start over", lamp(:back_slack), steps.feels_fine])
+  expect not tab.is_visible("Undo")
+}

@@ -25,7 +25,7 @@ fn commands(stage: Stage, open_test: Test?) -> List<Command<Request>> {
       :take_back_last => command.keys == "backspace"
       :record_repair(fault) => stage == :found(fault) and command.keys == "m"
       :start_over => command.keys == "s"
-      :take_back(_) | :take_back_repair | :undo(_) => false
+      :feel(_) | :take_back(_) | :take_back_repair | :undo(_) => false
     }
   }
 

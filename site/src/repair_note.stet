@@ -36,5 +36,5 @@ pub view RepairNote(fault: Fault, has_key: Bool = false) {
   </div>
 }
 
-// A claim in app.stet makes this a card's only way to change the inquiry.
+// A claim in app.stet makes this a note's only way to change the inquiry.
 fn record(fault: Fault) -> Bool { session.carry_out(:record_repair(fault)) }

@@ -1,10 +1,11 @@
 // All that a button or a key can ask of the inquiry, and what each request does to it.
 import ./inquiry { Answer, Inquiry, Observation, Topic }
-import ./rig { Fault }
+import ./rig { Fault, String }
 import ./verdict { open_test }
 
 pub type Request =
   | give(Observation)
+  | feel(String)
   | take_back(Topic)
   | take_back_last
   | record_repair(Fault)
@@ -30,6 +31,11 @@ pub fn outcome(before: Inquiry, asked: Request) -> Inquiry {
     } else {
       result == before
     }
+    :feel(string) => if before.can_feel(string) {
+      result.answers == before.answers + [Answer.felt_fine(string)]
+    } else {
+      result == before
+    }
     :take_back(topic) => result.answers == before.answers.filter(answer => answer.topic() != topic)
     :take_back_last => if ends_with_repair(before) {
       is_as_before_repair(result, before)
@@ -51,7 +57,7 @@ pub fn outcome(before: Inquiry, asked: Request) -> Inquiry {
     :undo(abandoned) => result == if before.is_fresh() { abandoned } else { before }
   }
 
-  claim if asked is :give(_) | :take_back(_) { result.repairs == before.repairs }
+  claim if asked is :give(_) | :feel(_) | :take_back(_) { result.repairs == before.repairs }
 
   // The harm to avoid is losing an answer that nobody asked to remove.
   claim every lost in before.answers {
@@ -65,6 +71,7 @@ pub fn outcome(before: Inquiry, asked: Request) -> Inquiry {
   var inquiry = before
   match asked {
     :give(answer) => if open_test(before) == answer.test { inquiry.give(answer) }
+    :feel(string) => inquiry.feel(string)
     :take_back(topic) => inquiry.take_back(topic)
     :take_back_last => if before.answers.last() is some(last) {
       inquiry.take_back(last.topic())

@@ -3,7 +3,7 @@ import json
 import test_tabs { BrowserTab, css, wait }
 import ./inquiry { Inquiry }
 import ./key { Test }
-import ./rig { Fault }
+import ./rig { Fault, String }
 import ./session
 
 // Presses each button in turn, at a person's pace.
@@ -24,6 +24,12 @@ pub fn press_keys(tab: BrowserTab, keys: [Str]) {
 // The button that takes back a test's answer, however many suspects that restores.
 pub fn take_back(test: Test) -> Text {
   css("button[aria-label^='Take back {test.title.lower_ascii()},']")
+}
+
+pub const feels_fine = "This string feels fine"
+
+pub fn take_back_feel(string: String) -> Text {
+  css("button[aria-label^='Take back {string.label.lower_ascii()} string,']")
 }
 
 pub fn take_back_repair() -> Text { css("button[aria-label^='Take back repair,']") }
