@@ -158,7 +158,7 @@ Saved answers and repairs are checked as they're loaded, including the answers t
 - Each of the nine tests fits without scrolling on four sizes of phone on its side, from 667 by 375 to 932 by 430, with "his left" and "his right" at least 13 px tall. So does each check, as soon as its repair is recorded, and on two upright phones too. Before any repair, a confirming test has a verdict above it, and may need scrolling.
 - The warning that nothing has looked wrong is on a small phone's first screen, above any repair, and in the part that's announced to screen readers. That's tried on each false alarm that a sound king gets when tests are unclear, none is taken back and there's no repair.
 - All that the page shows and does: the lamps, the counts, the drawings, the verdict with its warning and its advice to record the repair, the list of repairs, which fault a note records, which button does what, what a screen reader calls it, double taps, saving and the layout on a phone. Generated runs of presses, keys and reloads are compared with plain lists of answers and repairs (session.tests).
-- The light (test/light.mjs). It photographs 24 screens in Chromium, including a fault's card, a check, the list of repairs, a toast, a notice and a phone held both ways. Each is taken at full brightness. Five, including a card and a toast, are also taken at the dimmer's lowest, with and without a high-contrast theme. slow/light.sh does that for them all, so run it after any change to the styles. No pixel may be brighter than the panel's ambers as the dimmer scales them, and no screen may give off over 2% of a white one's light. A new kind of screen needs a row in site/src/scenes.tests.
+- The light (test/light.mjs). It photographs 26 screens in Chromium, including a fault's card, a check, the list of repairs, a toast, a notice and a phone held both ways. Each is taken at full brightness. Five, including a card and a toast, are also taken at the dimmer's lowest, with and without a high-contrast theme. slow/light.sh does that for them all, so run it after any change to the styles. No pixel may be brighter than the panel's ambers as the dimmer scales them, and no screen may give off over 2% of a white one's light. A new kind of screen needs a row in site/src/scenes.tests.
 
 Nothing checks other browsers, the browser's own bars, or how much light a real screen throws in the wings.
 

@@ -14,6 +14,11 @@ const to_ready: [Str] = [
   "His left, all the way", "He nods",
 ]
 
+const to_not_ready: [Str] = [
+  "One foot drags", "Neither one", restrung, "His left, all the way", "Nothing, he hangs true",
+  "His left, all the way", "I can't tell", "Back string slack: in play", steps.feels_fine,
+]
+
 pub table Scene   | shows: Str          | presses: [Str] {
   question        | "What hangs wrong?" | []
   from_behind     | "Which knee lifts?" | ["From behind", "One foot drags"]
@@ -39,6 +44,8 @@ pub table Scene   | shows: Str          | presses: [Str] {
   phone_check     | "he goes back on"   | to_check
   phone_repairs   | "Failed its check"  | to_second_check
   check_on_side   | "he goes back on"   | to_check
+  phone_feel      | "string feels fine" | [lamp]
+  not_ready       | "Not ready yet"     | to_not_ready
 }
 
 // The gate also takes these with the dimmer down, and under a high-contrast theme. The page, a card
@@ -63,7 +70,7 @@ pub fn photograph(scene: Scene, brightness: Int) {
       tab.pointer_down()
     }
     :selected_text => tab.double_click(css(".prompt h2"))
-    :phone | :phone_check => tab.resize(390, 700)
+    :phone | :phone_check | :phone_feel => tab.resize(390, 700)
     :phone_note | :phone_card | :phone_repairs => {
       tab.resize(390, 700)
       tab.hover(if scene == :phone_repairs { steps.take_back_repair() } else { restrung })
