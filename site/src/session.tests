@@ -14,6 +14,8 @@ type Move =
   | answer(Choice, is_by_key: Bool)
   | looks_sound
   | cannot_tell(is_by_key: Bool)
+  | feel(Fault)
+  | feel_suspects
   | take_back(Choice)
   | retry(Choice)
   | all_looks_sound
@@ -29,7 +31,9 @@ type Move =
 type Moves = List<Move> where 8 <= it.size <= 14
 
 // `label` is none if the puppeteer couldn't tell.
-data Said { test: Test, label: Text? }
+data Trial { test: Test, label: Text? }
+
+type Said = tried(Trial) | felt(String)
 
 data Mend { fault: Fault, said_before: List<Said> }
 
@@ -40,14 +44,27 @@ data Model {
   undoable: (List<Said>, List<Mend>)? = none,
 }
 
-fn Said.is_sound(self) -> Bool { @label == key.sound_sign(@test).label }
+fn trials(said: [Said]) -> List<Trial> {
+  said.filter_map(it => if it is :tried(trial) { trial } else { none })
+}
+
+fn Trial.is_sound(self) -> Bool { @label == key.sound_sign(@test).label }
 
 fn shows(test: Test, fault: Fault) -> Bool { key.sign_of(test, fault) != key.sound_sign(test) }
 
+fn has_passed(said: [Said], fault: Fault) -> Bool {
+  trials(said).any(it => it.is_sound() and shows(it.test, fault))
+}
+
+fn is_slack_or_snapped(string: String, fault: Fault) -> Bool {
+  fault.trouble != :crossed and fault.strings.has(string)
+}
+
 fn fitting(said: [Said]) -> List<Fault> {
-  Fault.all.filter(
-    fault => said.all(it => it.label is none or it.label == key.sign_of(it.test, fault).label)
-  )
+  Fault.all.filter(fault => said.all(answer => match answer {
+    :tried(it) => it.label is none or it.label == key.sign_of(it.test, fault).label
+    :felt(string) => not is_slack_or_snapped(string, fault)
+  }))
 }
 
 // The test whose instruction is above the answer buttons.
@@ -64,21 +81,41 @@ fn Model.give(edit self, tab: BrowserTab, test: Test, place: Int?, is_by_key: Bo
     tab.click(label else "I can't tell")
   }
 
-  @said.push(Said { test, label })
+  @said.push(:tried(Trial { test, label }))
   @undoable = none
+}
+
+fn Model.feel(edit self, tab: BrowserTab, card: Fault) {
+  string = card.strings[0]
+  is_offered =
+    card.trouble != :crossed and fitting(@said).any(it => is_slack_or_snapped(string, it))
+  steps.press_each(tab, [steps.lamp(card)])
+  expect tab.is_visible(steps.feels_fine) == is_offered
+  steps.press_each(tab, [if is_offered { steps.feels_fine } else { "Close" }])
+  if is_offered {
+    @said.push(:felt(string))
+    @undoable = none
+  }
 }
 
 fn Model.note_repair(edit self, fault: Fault) {
   self = Model { mends: @mends + [Mend { fault, said_before: @said }] }
 }
 
-fn Model.is_untried(self, test: Test) -> Bool { @said.all(it => it.test != test) }
+fn Model.is_untried(self, test: Test) -> Bool { trials(@said).all(it => it.test != test) }
 
-fn Model.looks_sound(self) -> Bool { @said.all(it => it.label is none or it.is_sound()) }
+fn Model.looks_sound(self) -> Bool { trials(@said).all(it => it.label is none or it.is_sound()) }
 
 fn Model.open_check(self) -> Test? {
   check = key.telltale((try @mends.last()).fault)
   if @is_untried(check) { check } else { none }
+}
+
+// The tests that keep a mended king from being ready, though every lamp is out.
+fn Model.owed(self) -> List<Test> {
+  if @mends.is_empty() or not @looks_sound() or not fitting(@said).is_empty() { return [] }
+  left_without_feels = fitting(@said.filter(it => it is :tried(_)))
+  Test.all.filter(test => left_without_feels.any(it => shows(test, it)))
 }
 
 // Whether a test should be asked with no verdict above it.
@@ -88,7 +125,10 @@ fn Model.is_asking(self) -> Bool {
   can_narrow =
     untried.any(test => faults.any(it => key.sign_of(test, it) != key.sign_of(test, faults[0])))
   can_confirm = @looks_sound() and untried.any(test => faults.any(it => shows(test, it)))
-  @open_check() is not none or can_narrow or (can_confirm and not @mends.is_empty())
+  @open_check() is not none
+    or can_narrow
+    or (can_confirm and not @mends.is_empty())
+    or @owed().any(test => @is_untried(test))
 }
 
 fn Model.named_faults(self) -> List<Fault> {
@@ -107,10 +147,10 @@ fn Model.retry(edit self, tab: BrowserTab, choice: Choice) {
   labels = tab.texts(css(".retries button"))
   if labels.is_empty() { return }
   label = labels[choice % labels.size]
-  gone = @said.first_where(it => label == "Retry {it.test.title.lower_ascii()}")
+  gone = trials(@said).first_where(it => label == "Retry {it.test.title.lower_ascii()}")
     else panic("{label} names no answer")
   tab.click(label)
-  @said.retain(it => it != gone)
+  @said.retain(it => it != :tried(gone))
   expect gone.label is none and asked_test(tab) == gone.test
 }
 
@@ -125,9 +165,15 @@ fn Model.play(edit self, tab: BrowserTab, move: Move) {
     :cannot_tell(is_by_key) => if asked_test(tab) is some(test) {
       @give(tab, test, none, is_by_key)
     }
+    :feel(card) => @feel(tab, card)
+    :feel_suspects => while fitting(@said).first_where(it => it.trouble != :crossed) is some(card) {
+      @feel(tab, card)
+    }
     :take_back(choice) => if not @said.is_empty() {
-      gone = @said.remove(choice % @said.size)
-      tab.click(take_back(gone.test))
+      tab.click(match @said.remove(choice % @said.size) {
+        :tried(it) => take_back(it.test)
+        :felt(string) => steps.take_back_feel(string)
+      })
     }
     :retry(choice) => @retry(tab, choice)
     :all_looks_sound => while asked_test(tab) is some(test) {
@@ -183,8 +229,11 @@ fn Model.play(edit self, tab: BrowserTab, move: Move) {
 }
 
 fn Model.expect_history(self, tab: BrowserTab) {
-  expect tab.texts(css(".said"))
-    == @said.map(it => "{it.test.title}: {it.label else "Couldn't tell"}")
+  expect tab.texts(css(".said")) == @said.map(answer => match answer {
+    :tried(it) => "{it.test.title}: {it.label else "Couldn't tell"}"
+    :felt(string) => "{string.label} string: Feels fine"
+  })
+
   expect tab.texts(css(".said + button small")) == @said.map(gone => {
     restored = fitting(@said.filter(it => it != gone)).size - fitting(@said).size
     if restored == 0 { "restores none" } else { "restores {restored}" }
@@ -197,11 +246,11 @@ fn Model.expect_repairs(self, tab: BrowserTab) {
   rounds = @mends.map(mend => mend.said_before) + [@said]
   var lines = List<Text>()
   for place, mend in @mends {
-    check = rounds[place + 1].first_where(it => it.test == key.telltale(mend.fault))
+    check = trials(rounds[place + 1]).first_where(it => it.test == key.telltale(mend.fault))
     since = rounds[place + 1..].flat_map(round => round)
     status = if check is some(it) and it.label is not none and not it.is_sound() {
       "Failed its check"
-    } else if since.any(it => it.is_sound() and shows(it.test, mend.fault)) {
+    } else if has_passed(since, mend.fault) {
       "Passed"
     } else {
       "Not checked"
@@ -247,7 +296,10 @@ fn Model.expect_verdict(self, tab: BrowserTab) {
   if @open_check() is some(check) {
     expect lines[..2] == ["Before he goes back on", key.instruction(check)]
   } else if @is_asking() {
-    expect lines[0].starts_with("Test {@said.size + 1} ")
+    expect lines[0].starts_with("Test {trials(@said).size + 1} ")
+  } else if not @owed().is_empty() {
+    expect lines[0] == "Not ready yet"
+    expect tab.texts(css(".retries button")) == @owed().map(it => "Retry {it.title.lower_ascii()}")
   } else {
     all_clear = if @mends.is_empty() { "All clear" } else { "Ready to go on" }
     match titles {
