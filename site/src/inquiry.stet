@@ -195,7 +195,9 @@ pub fn Inquiry.take_back(edit self, topic: Topic) {
       == ((old self).suspects().has(fault) or (old self).cleared_only_by(topic).has(fault))
   }
 
+  spec before = self
   @answers.retain(answer => answer.topic() != topic)
+  prove every fault: Fault { @is_in_play(fault) == before.fits_all_but(topic, fault) }
 }
 
 // The answers so far were about him before the repair, so they're put aside.

@@ -92,3 +92,17 @@ pub proof fn taking_back_undoes_recording(before: Inquiry, fault: Fault) {
   claim outcome(outcome(before, :record_repair(fault)), :take_back_repair) == before
   claim outcome(outcome(before, :record_repair(fault)), :take_back_last) == before
 }
+
+// The harm to avoid is crossing off a fault that a finger can't find, such as a crossed pair.
+pub proof fn a_feel_clears_just_its_string(before: Inquiry, string: String, fault: Fault) {
+  claim outcome(before, :feel(string)).suspects().has(fault)
+    == (before.suspects().has(fault)
+      and not (fault.trouble is :slack | :snapped and fault.strings.has(string)))
+}
+
+// A feel that's taken back changes nothing, by its button or by Backspace.
+pub proof fn taking_back_undoes_a_feel(before: Inquiry, string: String) {
+  require before.can_feel(string)
+  claim outcome(outcome(before, :feel(string)), :take_back(:string(string))) == before
+  claim outcome(outcome(before, :feel(string)), :take_back_last) == before
+}

@@ -113,6 +113,8 @@ pub fn stage_of(inquiry: Inquiry) -> Stage {
     if inquiry.repairs.is_empty() { return :all_clear }
     if next_owed_test(inquiry) is some(test) { return :asking(test) }
     retries = owed_tests(inquiry)
+    prove retries.is_empty() or retries.has(retries[0])
+    prove retries.is_empty() or is_owed(retries[0], inquiry)
     return if retries.is_empty() { :ready } else { :not_ready(retries) }
   }
 
@@ -122,16 +124,33 @@ pub fn stage_of(inquiry: Inquiry) -> Stage {
   if suspects is [fault] { :found(fault) } else { :tied(suspects) }
 }
 
-// The harm to avoid is sending him back on with a fault. Before either all clear, each one has been
-// looked for since the last repair, in a test that would have shown it, and he did what a sound
-// king does.
-pub proof fn the_all_clear_is_earned(inquiry: Inquiry, fault: Fault) {
-  require stage_of(inquiry) is :all_clear | :ready
-  claim any answer in inquiry.answers {
+spec fn has_passed(fault: Fault, inquiry: Inquiry) -> Bool {
+  any answer in inquiry.answers {
     answer is :observed(it)
       and it.seen == sound_sign(it.test)
       and sign_of(it.test, fault) != sound_sign(it.test)
   }
+}
+
+// The harm to avoid is sending him back on with a fault. Before either all clear, each one has been
+// looked for since the last repair, in a test that would have shown it, and he did what a sound
+// king does. Feeling its string will do instead only if there's been no repair.
+pub proof fn the_all_clear_is_earned(inquiry: Inquiry, fault: Fault) {
+  claim if stage_of(inquiry) is :ready { has_passed(fault, inquiry) }
+  claim if stage_of(inquiry) is :all_clear {
+    has_passed(fault, inquiry)
+      or (any answer in inquiry.answers {
+        answer is :felt_fine(string) and fault.strings == [string]
+      })
+  }
+}
+
+// Without a feel, no test is owed once he's cleared. That leaves the claims on stage_of and
+// open_test saying just what they would if there were no feels.
+pub proof fn only_a_feel_leaves_a_test_owed(inquiry: Inquiry, test: Test) {
+  require every answer in inquiry.answers { answer is :observed(_) }
+  require inquiry.suspects().is_empty() and looks_sound(inquiry)
+  claim not is_owed(test, inquiry)
 }
 
 // Another is accusing a king who's been mended. While he looks sound, a verdict names a fault only
@@ -284,13 +303,12 @@ pub proof fn a_sound_king_meets_no_dead_end(inquiry: Inquiry) {
   claim open_test(inquiry) is not none
     or (stage_of(inquiry) is :tied(_) and not worth_retrying(inquiry).is_empty())
     or not confirming_retries(inquiry).is_empty()
+    or (stage_of(inquiry) is :not_ready(retries) and not retries.is_empty())
 
-  if due_check(inquiry) is not none { return }
+  if due_check(inquiry) is not none or inquiry.suspects().is_empty() { return }
 
   // A test that would show the first suspect has had no clear answer, or that would have cleared
   // it.
-  prove not inquiry.suspects().is_empty()
-
   fault = inquiry.suspects()[0]
   test = key.telltale(fault)
   prove not inquiry.has_answered(test) or was_unclear(test, inquiry)
@@ -335,6 +353,36 @@ pub proof fn a_retry_brings_its_own_test(inquiry: Inquiry, test: Test) {
     prove shows_every_suspect(test, after)
     prove revealing_test(after) == test
     prove is_unconfirmed(after) or stage_of(after) is :asking(_)
+  }
+}
+
+// That goes for the retries under "Not ready yet" too.
+pub proof fn an_owed_retry_brings_its_own_test(inquiry: Inquiry, test: Test) {
+  require stage_of(inquiry) is :not_ready(retries) and retries.has(test)
+  claim was_unclear(test, inquiry)
+  claim open_test(taken_back(inquiry, test)) == test
+
+  after = taken_back(inquiry, test)
+  prove was_unclear(test, inquiry)
+  prove every answer in inquiry.answers {
+    if answer is :observed(it) { it.test != test or it.seen is none }
+  }
+
+  prove every fault: Fault { after.is_in_play(fault) == inquiry.is_in_play(fault) }
+  same_suspects(Fault.all, inquiry, after)
+  prove after.suspects().is_empty()
+  prove looks_sound(after)
+  prove every other: Test {
+    after.has_answered(other) == (other != test and inquiry.has_answered(other))
+  }
+
+  prove every other: Test { is_owed(other, after) == is_owed(other, inquiry) }
+  prove due_check(inquiry) is none
+  if due_check(after) is not none {
+    prove due_check(after) == test
+  } else {
+    prove next_owed_test(after) == test
+    prove stage_of(after) is :asking(_)
   }
 }
 
