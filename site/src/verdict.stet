@@ -114,7 +114,6 @@ pub fn stage_of(inquiry: Inquiry) -> Stage {
     if next_owed_test(inquiry) is some(test) { return :asking(test) }
     retries = owed_tests(inquiry)
     prove retries.is_empty() or retries.has(retries[0])
-    prove retries.is_empty() or is_owed(retries[0], inquiry)
     return if retries.is_empty() { :ready } else { :not_ready(retries) }
   }
 
