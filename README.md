@@ -5,7 +5,7 @@ A backstage key that works out which of a marionette's strings is slack, snapped
 Hang the king up, do the test that the drawing acts out, and press the picture that matches what he does, or **I can't tell**. Lamps go out and the drawing dims until one fault is left, with its repair. Press **I've mended this**, and the key checks the repair and looks for another fault, until he's **Ready to go on**.
 
 - **Take back** removes any answer, and says first how many suspects that will restore.
-- Press a **lamp** to see its fault, or to find out which answer cleared it.
+- Press a **lamp** to see its fault, to find out which answer cleared it, or to say **This string feels fine**.
 - Left and right are always the king's own. **From behind** turns the drawings round, and the slider dims the panel. Both are remembered.
 - The keys are 1 to 4 to answer, 0 if you can't tell, M to record the repair of a verdict's one fault, Backspace to take back, and S to start over.
 - Answers and repairs outlast a reload, but a new tab starts afresh. A second change to them within 350 ms is ignored, as a double tap.
@@ -16,8 +16,13 @@ To run it, with Node 22.15 or later:
     stet test              # runs the tests, some of them in Chromium
     stet test --scripts    # also measures the screen's light
     slow/light.sh          # measures it in full, which takes over a minute
+    slow/light_leaks.sh    # checks that the measuring catches spoiled styles
     stet prove             # proves the claims
     stet release           # writes the site to site/dist
+
+## A question for the owner
+
+**Should a feel count towards "Ready to go on"?** Today it doesn't, since that must always rest on a passed test for each fault. So after a repair, the key may ask for a test with no lamp lit, or say "Not ready yet". The plain "All clear" has no such rule, and a feel does count there.
 
 ## What the owner has decided
 
@@ -86,18 +91,22 @@ These hold for any answers and repairs, in any order. "The answers" are those si
 **The suspects** (inquiry.stet)
 
 - A fault is in play exactly as long as it fits every answer since the last repair, and "I can't tell" rules nothing out.
+- A feel can be given just while its string's slack or snapped fault is in play. It clears both, and no other (request.stet).
 - Taking back an answer keeps the others, and restores just the faults that no other answer rules out. Giving an answer and taking it back changes nothing.
 - If he has one of the 14 faults and your answers are right, that fault is never cleared.
 - Recording a repair keeps the earlier ones, puts every answer aside, and brings all 14 faults back into play.
 
 **The next test** (choice.stet, verdict.stet)
 
-- Unless it's a check or a confirming test, it's unanswered and separates some of the suspects, and no other such test has a lower score. The key doesn't stop while there is one, and any clear answer to it clears a suspect.
+- Unless it's a check, a confirming test or one that's owed after a feel, it's unanswered and separates some of the suspects, and no other such test has a lower score. The key doesn't stop while there is one, and any clear answer to it clears a suspect.
 - A test's score takes each suspect in turn as the real fault, and adds up how many suspects the right answer would leave.
 
 **The verdict** (verdict.stet)
 
-- The all clear comes exactly when every fault is cleared, nothing has looked wrong and no check is open. It's "Ready to go on" exactly when there's also a repair. By then he has passed, for each fault and since the last repair, a test that would have shown it.
+- "All clear" comes exactly when there's no repair, every fault is cleared and nothing has looked wrong. By then, for each fault, he has passed a test that would have shown it, or its one string has felt fine.
+- "Ready to go on" comes exactly when there's a repair, nothing has looked wrong, no check is open, and he has passed, for each fault and since the last repair, a test that would have shown it.
+- If every fault is cleared and he lacks only such a pass, the tests that could give it are owed. An untried one is asked. If there's none, it's "Not ready yet", whose retries are just the owed tests, all of which were unclear.
+- With no feel, no test is ever owed, so the other lines here decide the suspects, tests and verdicts as they always did.
 - If he has one of the 14 faults and your answers are right, any verdict is that fault or a tie that holds it.
 - Two faults that no test separates stay or go together, and a tie holds every suspect. Its retries are just the unclear tests that would narrow it. If there are none, no test separates it.
 - A verdict that names faults is unconfirmed exactly when nothing has looked wrong. A test offered to confirm it would show every suspect, and one is offered whenever such a test is untried or was unclear.
@@ -123,10 +132,11 @@ These hold for any answers and repairs, in any order. "The answers" are those si
 
 **Presses, keys and Undo** (request.stet, app.stet, keyboard.stet)
 
-- Whatever is pressed, the page asks to save only what a request makes of the current answers and repairs. A request adds an answer to the test that's open, records a repair, takes either back, clears them all, or undoes that. None loses an answer or a repair that it wasn't asked to remove.
+- Whatever is pressed, the page asks to save only what a request makes of the current answers and repairs. A request adds an answer to the test that's open, adds a feel, records a repair, takes one of those back, clears them all, or undoes that. None loses an answer or a repair that it wasn't asked to remove.
 - Only the last repair can be taken back, and just while no answer follows it. Recording one and taking it back, by either request, leaves the answers and repairs exactly as they were.
+- So does saying that a string feels fine and taking that back, by either request.
 - Undo needs its button to be pressed, brings back just what starting over cleared, and never replaces newer answers or repairs.
-- The lamps, the drawing and the switches make no requests, and a card makes them only through the one line of `record` in repair_note.stet. The switches can write to storage only through `save` in preferences.stet.
+- The lamps, the drawing and the switches make no requests, and a card makes them only through two lines: `feel` in fault_card.stet, and `record` in repair_note.stet. The switches can write to storage only through `save` in preferences.stet.
 - In the list of keys, 1 to 4 stand only for the open test's answers in order, 0 for "I can't tell", M for the repair of a verdict's one fault, Backspace for taking back the last answer or repair, and S for starting over.
 - No answer button or key makes an answer that its test doesn't offer.
 
@@ -147,17 +157,18 @@ These hold for any answers and repairs, in any order. "The answers" are those si
 
 ## What's checked as it runs
 
-Saved answers and repairs are checked as they're loaded, including the answers that were put aside. If they can't be read, name an unknown fault, answer a test twice with no repair between, or have a sign that their test doesn't offer, they're all dropped and the key starts afresh.
+Saved answers and repairs are checked as they're loaded, including the answers that were put aside. If they can't be read, name an unknown fault or string, answer a test or feel a string twice with no repair between, or have a sign that their test doesn't offer, they're all dropped and the key starts afresh. Those that were saved before there were feels still open.
 
 ## What's only tested
 
 - With clear answers, it takes three tests or fewer to reach any fault, or the tied pair.
 - Whichever tests are unclear at first, retrying them with right answers ends in the right verdict. That's tried for every fault and a sound king, with every set of unclear tests, before any repair and after each of the 14.
+- So it does after feels. A mended, sound king ends up ready with every set of felt strings and of unclear tests. Before any repair, generated faults, feels and unclear tests end in the right verdict.
 - The words. Each test's instruction and question are compared with the strings that the model pulls. The answers, repair notes, routes and labels are read back too. A repair has to lift whatever its fault lets drop, before the thread is tied off. Every side that an instruction, a repair step or a route names has to be his. Every step that cuts has to depend on a break, in a note that begins by feeling the string. The cards that each note offers are compared with a list.
 - Neither switch changes the answers, as they're shown or as they're saved. That's tried at every setting of both, with none to three answers.
 - Each of the nine tests fits without scrolling on four sizes of phone on its side, from 667 by 375 to 932 by 430, with "his left" and "his right" at least 13 px tall. So does each check, as soon as its repair is recorded, and on two upright phones too. Before any repair, a confirming test has a verdict above it, and may need scrolling.
 - The warning that nothing has looked wrong is on a small phone's first screen, above any repair, and in the part that's announced to screen readers. That's tried on each false alarm that a sound king gets when tests are unclear, none is taken back and there's no repair.
-- All that the page shows and does: the lamps, the counts, the drawings, the verdict with its warning and its advice to record the repair, the list of repairs, which fault a note records, which button does what, what a screen reader calls it, double taps, saving and the layout on a phone. Generated runs of presses, keys and reloads are compared with plain lists of answers and repairs (session.tests).
+- All that the page shows and does: the lamps, the counts, the drawings, the verdict with its warning and its advice to record the repair, the list of repairs, which fault a note records, which cards have "This string feels fine" and which string it crosses off, a test's number, which button does what, what a screen reader calls it, double taps, saving and the layout on a phone. Generated runs of presses, keys and reloads are compared with plain lists of answers and repairs (session.tests).
 - The light (test/light.mjs). It photographs 26 screens in Chromium, including a fault's card, a check, the list of repairs, a toast, a notice and a phone held both ways. Each is taken at full brightness. Five, including a card and a toast, are also taken at the dimmer's lowest, with and without a high-contrast theme. slow/light.sh does that for them all, so run it after any change to the styles. No pixel may be brighter than the panel's ambers as the dimmer scales them, and no screen may give off over 2% of a white one's light. A new kind of screen needs a row in site/src/scenes.tests.
 
 Nothing checks other browsers, the browser's own bars, or how much light a real screen throws in the wings.
