@@ -88,36 +88,38 @@ The plan and the repairs were devised for this page, and haven't been tried on a
 
 These hold for any answers and repairs, in any order. "The answers" are those since the last repair, unless a line says otherwise. The files are in site/src.
 
+An answer is *right* if he really moves that way, and a feel is right if the string is neither slack nor snapped. He has *passed* for a fault when he has done what a sound king does, in a test that would have shown that fault.
+
 **The suspects** (inquiry.stet)
 
 - A fault is in play exactly as long as it fits every answer since the last repair, and "I can't tell" rules nothing out.
 - A feel can be given just while its string's slack or snapped fault is in play. It clears both, and no other (request.stet).
 - Taking back an answer keeps the others, and restores just the faults that no other answer rules out. Giving an answer and taking it back changes nothing.
-- If he has one of the 14 faults and your answers are right, that fault is never cleared.
+- If he has just one of the 14 faults and your answers are right, that fault is never cleared.
 - Recording a repair keeps the earlier ones, puts every answer aside, and brings all 14 faults back into play.
 
 **The next test** (choice.stet, verdict.stet)
 
-- Unless it's a check, a confirming test or one that's owed after a feel, it's unanswered and separates some of the suspects, and no other such test has a lower score. The key doesn't stop while there is one, and any clear answer to it clears a suspect.
-- A test's score takes each suspect in turn as the real fault, and adds up how many suspects the right answer would leave.
+- Once any check is answered, the key goes on asking as long as an untried test can separate the suspects.
+- Of those tests, it asks one that leaves the fewest suspects on average, taking each suspect in turn as the real fault. Any clear answer to it clears a suspect.
 
 **The verdict** (verdict.stet)
 
-- "All clear" comes exactly when there's no repair, every fault is cleared and nothing has looked wrong. By then, for each fault, he has passed a test that would have shown it, or its one string has felt fine.
-- "Ready to go on" comes exactly when there's a repair, nothing has looked wrong, no check is open, and he has passed, for each fault and since the last repair, a test that would have shown it.
-- If every fault is cleared and he lacks only such a pass, the tests that could give it are owed. An untried one is asked. If there's none, it's "Not ready yet", whose retries are just the owed tests, all of which were unclear.
-- With no feel, no test is ever owed, so the other lines here decide the suspects, tests and verdicts as they always did.
-- If he has one of the 14 faults and your answers are right, any verdict is that fault or a tie that holds it.
+- "All clear" comes exactly when there's no repair, every fault is cleared and nothing has looked wrong. By then he has passed for each fault, except the slack and snapped faults of a string that felt fine.
+- "Ready to go on" comes exactly when there's a repair, nothing has looked wrong, no check is open, and he has passed for every fault since the last repair.
+- If every lamp is out after a repair and he lacks only such a pass, the key asks an untried test that could give it. If those tests were all unclear, it's "Not ready yet", with just those to retry.
+- Without a feel, the key never asks those extra tests or says "Not ready yet". That's the proved part of the rule that nothing changes if you never press "This string feels fine".
+- If he has just one of the 14 faults and your answers are right, any verdict is that fault or a tie that holds it.
 - Two faults that no test separates stay or go together, and a tie holds every suspect. Its retries are just the unclear tests that would narrow it. If there are none, no test separates it.
-- A verdict that names faults is unconfirmed exactly when nothing has looked wrong. A test offered to confirm it would show every suspect, and one is offered whenever such a test is untried or was unclear.
+- A verdict that names faults counts as unconfirmed exactly when nothing has looked wrong. A test offered to confirm it would show every suspect, and one is offered whenever such a test is untried or was unclear.
 - After a repair, while nothing has looked wrong, a verdict names a fault only if every test that would show it was tried and was unclear.
-- While nothing has looked wrong, there's always a test to do or to retry, until the all clear.
+- While nothing has looked wrong, there's always a test to do or to retry, until "All clear" or "Ready to go on".
 - Taking back a test that's offered for a retry opens that same test.
 
 **The repair's check** (verdict.stet, key.stet)
 
-- A check is open exactly when there's a repair, and the last one's test has no answer. No verdict is reached while it's open.
-- Its test shows the fault that was mended. It also shows any other fault of a slack or snapped string that's been mended.
+- After a repair, its check is open exactly as long as that test has no answer. No verdict is reached meanwhile.
+- The check would show the mended fault if it were still there. If one string was mended, it would also show that string slack, snapped or crossed.
 
 **Tonight's repairs** (repair_status.stet)
 
@@ -132,11 +134,10 @@ These hold for any answers and repairs, in any order. "The answers" are those si
 
 **Presses, keys and Undo** (request.stet, app.stet, keyboard.stet)
 
-- Whatever is pressed, the page asks to save only what a request makes of the current answers and repairs. A request adds an answer to the test that's open, adds a feel, records a repair, takes one of those back, clears them all, or undoes that. None loses an answer or a repair that it wasn't asked to remove.
-- Only the last repair can be taken back, and just while no answer follows it. Recording one and taking it back, by either request, leaves the answers and repairs exactly as they were.
-- So does saying that a string feels fine and taking that back, by either request.
-- Undo needs its button to be pressed, brings back just what starting over cleared, and never replaces newer answers or repairs.
-- The lamps, the drawing and the switches make no requests, and a card makes them only through two lines: `feel` in fault_card.stet, and `record` in repair_note.stet. The switches can write to storage only through `save` in preferences.stet.
+- The answers and repairs change only in these ways: answering the open test, feeling a string, recording a repair, taking one of those back, starting over, and Undo. None loses an answer or a repair that it wasn't asked to remove.
+- Only the last repair can be taken back, and just while no answer follows it.
+- Recording a repair or a feel, and then taking it back, leaves the answers and repairs exactly as they were.
+- Undo needs its button to be pressed, brings back only what a Start over cleared, and never replaces newer answers or repairs.
 - In the list of keys, 1 to 4 stand only for the open test's answers in order, 0 for "I can't tell", M for the repair of a verdict's one fault, Backspace for taking back the last answer or repair, and S for starting over.
 - No answer button or key makes an answer that its test doesn't offer.
 
@@ -150,8 +151,11 @@ These hold for any answers and repairs, in any order. "The answers" are those si
 ### Where the proofs stop
 
 - They know tests, signs and verdicts by name. They say nothing about the words or pictures that the page shows for them.
-- They don't say which request each button makes, or that a press or a key is heard at all.
-- They end where the answers and repairs are handed over to be saved. The only other code that may write to storage is the one line of the preferences' `save`, and no proof says what that writes.
+- They don't say which change each button makes, or that a press or a key is heard at all. So it's only tested that pressing a lamp changes no answer, and that Undo is offered and ends when it should.
+- Where several tests would meet a rule above, they don't say which is asked. That includes a repair's check.
+- They end where the answers and repairs are handed over to be saved. Only the dimmer and From behind save anything else, and it's only tested that they leave the answers alone.
+- They trust your answers. One wrong answer or feel can clear the real fault, and end in "All clear".
+- They take him to have one fault at most. With two, a repair that didn't work can even be listed as "Passed".
 - Those about the page assume that it runs as Stet's experimental model of pages says.
 - They can't say that a real puppet moves as the model does.
 
