@@ -25,3 +25,29 @@ None of these breaks a rule. The ones that could hurt most come first.
 ### What the claims permit
 
 In a copy, I made every lamp cross off the head string as it opens its card, and made the key offer the last confirming test in place of the first. `stet prove` still passed. So it isn't proved that a lamp changes nothing, or that without a feel the key asks the same tests as before. The committed page has neither slip.
+
+## 2027-01-08, at ee2faf0: no bug found
+
+### What was tried
+
+This review looked where the one above didn't, again on the built page in Chromium.
+
+- All 85 pairs of faults that he could have at once, answered from a separate model of the strings and mended as the notes say. 75 reached "Ready to go on" with both mended, and 10 ended in "No single fault fits". None sent him on with a fault, or went round in circles.
+- The pictures of all nine tests, their answers and all 14 cards, from the front and from behind, against their words.
+- The light of the frames between screens, with the dimmer down, with and without forced colors: cards and toasts coming and going, a reload and a slow load. None was over the limit.
+- 14 window sizes from 280 to 1,920 px wide, six of them with larger type. The worst was some scrolling, sideways too on the narrowest.
+- Double taps and clicks on lamps, offered cards and Close, where another button takes their place. For about half a second the second one does nothing.
+- The number pad, Caps Lock, Ctrl+S, keys while the dimmer has the focus, Tab and Enter alone, Undo by F8, and starting over twice.
+- Back and Forward, a frozen tab, a clock set back, a phone turned with a card open, broken saved switches, and both switches with storage full.
+- In a copy, the ticket's case 7 (slow/light_leaks.sh) caught all five leaks, and `stet release` passed. The released page matched the built one on the keys and Undo.
+
+### For the owner to decide
+
+None of these breaks a rule. The ones that could hurt most come first.
+
+1. **A reload with no signal turns the screen white.** Open the page, go offline and reload. Chromium shows its own error page, which in a light theme gave 98% of a white screen's light, where the panel's limit is 2%. The key is gone until the signal returns, and then the answers are still there. It works offline until that reload. This was with no cached copy. Should the page open without a network, which Stet offers (`stet doc site.Offline`)?
+2. **Quick keys can name the wrong knee.** Press 3, 0 and 4 half a second apart, and it's "Right knee string snapped". A quarter of a second apart, the 0 is dropped as a double tap, the 4 answers the left step, and it's "Left knee string snapped". That's README.md's 350 ms rule, and it could catch someone who knows the keys by heart. Should it drop only a repeat of the same key?
+3. **Looking for a later fault costs tonight's repairs.** Reach "Ready to go on" (3, 4, M, 1, 4, 1, 1), and suppose that he fails again in the next act. Start over clears "Tonight's repairs". Taking back all four answers keeps the list, but turns "Passed" into "Not checked". Should there be a way to ask again and keep the list as it stands?
+4. **A swipe that starts on the dimmer moves it.** With the dimmer at its lowest, a downward swipe from the slider's right end set it to full brightness. On a phone, that's the screen's top right corner.
+5. **Undo can lie over "I can't tell".** It does after Start over at 667 by 375 and at 375 by 553, for as long as the toast shows.
+6. **From behind, his head hides the crossing of the knee strings,** and most of its ring, on the card of "Knee strings crossed".
