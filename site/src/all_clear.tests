@@ -1,0 +1,67 @@
+// The owner's cases of a string that feels fine, and still has a test to pass.
+import test_tabs { BrowserTab, css, open_tab }
+import ./steps { feels_fine, lamp, mended, press_each, prompt, tally }
+
+with test_tabs
+
+const hangs_true = "Nothing, he hangs true"
+const left_high = "His left, all the way"
+const with_no_repair: [Str] = [hangs_true, lamp(:back_slack), feels_fine, left_high, left_high]
+
+const after_a_repair: [Str] = [
+  lamp(:left_knee_snapped), mended(:left_knee_snapped), left_high, hangs_true, left_high,
+  lamp(:back_snapped), feels_fine,
+]
+
+fn start(presses: [Str]) -> BrowserTab {
+  tab = open_tab("/")
+  tab.set_frame_rate(1)
+  press_each(tab, presses)
+  tab
+}
+
+fn expect_the_nod_and_its_reason(tab: BrowserTab) {
+  expect tally(tab) == "0 of 14 in play"
+  expect prompt(tab) == [
+    "Test 4 · Nod",
+    "Tip the nose of the control down.",
+    "Does he nod?",
+    "A string that feels fine still has a test to pass.",
+  ]
+  expect tab.texts(css("figcaption")) == ["A sound king does this."]
+}
+
+test "1: a back string that feels fine has to pass the nod before the all clear" {
+  tab = start(with_no_repair)
+  expect_the_nod_and_its_reason(tab)
+  press_each(tab, ["He nods"])
+  expect prompt(tab)[0] == "All clear"
+}
+
+test "2: if he fails the nod, taking back the feel finds the back string" {
+  tab = start(with_no_repair)
+  press_each(tab, ["He sinks, with no nod"])
+  expect prompt(tab)[1] == "No single fault fits"
+  press_each(tab, ["Take back back string, restores 2"])
+  expect tab.texts(css("summary")) == ["Back string slack", "Back string snapped"]
+}
+
+test "3: if the nod is unclear, he's not ready until it's retried" {
+  tab = start(with_no_repair)
+  press_each(tab, ["I can't tell"])
+  expect prompt(tab) == [
+    "Not ready yet",
+    "He still has a test to pass",
+    "Even a string that feels fine has to pass a test. Retry one where you couldn't tell.",
+  ]
+  expect tab.texts(css(".retries button")) == ["Retry nod"]
+  press_each(tab, ["Retry nod", "He nods"])
+  expect prompt(tab)[0] == "All clear"
+}
+
+test "4: after a repair, the nod is asked with the same reason" {
+  tab = start(after_a_repair)
+  expect_the_nod_and_its_reason(tab)
+  press_each(tab, ["He nods"])
+  expect prompt(tab)[0] == "Ready to go on"
+}
