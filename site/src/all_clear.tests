@@ -22,12 +22,8 @@ fn start(presses: [Str]) -> BrowserTab {
 
 fn expect_the_nod_and_its_reason(tab: BrowserTab) {
   expect tally(tab) == "0 of 14 in play"
-  expect prompt(tab) == [
-    "Test 4 · Nod",
-    "Tip the nose of the control down.",
-    "Does he nod?",
-    "A string that feels fine still has a test to pass.",
-  ]
+  expect prompt(tab)
+    == ["Test 4 · Nod", "Tip the nose of the control down.", "Does he nod?", steps.owed_reason]
   expect tab.texts(css("figcaption")) == ["A sound king does this."]
 }
 

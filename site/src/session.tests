@@ -111,9 +111,9 @@ fn Model.open_check(self) -> Test? {
   if @is_untried(check) { check } else { none }
 }
 
-// The tests that keep a mended king from being ready, though every lamp is out.
+// The tests that keep him from either all clear, though every lamp is out.
 fn Model.owed(self) -> List<Test> {
-  if @mends.is_empty() or not @looks_sound() or not fitting(@said).is_empty() { return [] }
+  if not @looks_sound() or not fitting(@said).is_empty() { return [] }
   left_without_feels = fitting(@said.filter(it => it is :tried(_)))
   Test.all.filter(test => left_without_feels.any(it => shows(test, it)))
 }
@@ -273,6 +273,7 @@ fn Model.expect_lights(self, tab: BrowserTab) {
     "[data-glow]:not([data-glow=out])",
     strings.map(string => "[data-string={string.name}]"),
   )
+  if faults.is_empty() { expect not tab.has_text(css("figcaption"), "Lit strings") }
 }
 
 // Whenever there's a test to answer, the drawing's arrows are on the strings that it pulls.
@@ -309,6 +310,9 @@ fn Model.expect_verdict(self, tab: BrowserTab) {
       else => expect tab.texts(css("summary")) == titles
     }
   }
+
+  is_owed = @open_check() is none and @owed().any(test => @is_untried(test))
+  expect lines.has(steps.owed_reason) == is_owed
 
   names_faults = not titles.is_empty()
   expect tab.is_visible("Nothing has looked wrong yet. To be sure:")

@@ -27,6 +27,7 @@ pub fn take_back(test: Test) -> Text {
 }
 
 pub const feels_fine = "This string feels fine"
+pub const owed_reason = "A string that feels fine still has a test to pass."
 
 pub fn take_back_feel(string: String) -> Text {
   css("button[aria-label^='Take back {string.label.lower_ascii()} string,']")

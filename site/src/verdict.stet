@@ -133,15 +133,9 @@ spec fn has_passed(fault: Fault, inquiry: Inquiry) -> Bool {
 
 // The harm to avoid is sending him back on with a fault. Before either all clear, each one has been
 // looked for since the last repair, in a test that would have shown it, and he did what a sound
-// king does. Feeling its string will do instead only if there's been no repair.
+// king does. Feeling its string won't do instead.
 pub proof fn the_all_clear_is_earned(inquiry: Inquiry, fault: Fault) {
-  claim if stage_of(inquiry) is :ready { has_passed(fault, inquiry) }
-  claim if stage_of(inquiry) is :all_clear {
-    has_passed(fault, inquiry)
-      or (any answer in inquiry.answers {
-        answer is :felt_fine(string) and fault.strings == [string]
-      })
-  }
+  claim if stage_of(inquiry) is :all_clear | :ready { has_passed(fault, inquiry) }
 }
 
 // Without a feel, no test is owed once he's cleared. That leaves the claims on stage_of and

@@ -76,17 +76,20 @@ fn feel_each(edit inquiry: Inquiry, felt: Int) {
   }
 }
 
-test "whichever strings feel fine, a mended king is ready just once he has passed for every fault" {
-  felt = each(0..(1 << String.all.size))
+test "whichever strings feel fine, he has an all clear just once he has passed for every fault" {
+  (is_mended, felt) = (each(false, true), each(0..(1 << String.all.size)))
   for unclear in 0..(1 << Test.all.size) {
     var inquiry = Inquiry()
-    inquiry.record_repair(Fault.all[(felt + unclear) % Fault.all.size])
+    if is_mended {
+      inquiry.record_repair(Fault.all[(felt + unclear) % Fault.all.size])
+    }
+
     feel_each(edit inquiry, felt)
     see_through(edit inquiry, none, unclear)
 
     // If it took a retry to put out the last lamp, the felt strings' tests are still to come.
     see_through(edit inquiry, none, unclear)
-    expect stage_of(inquiry) == :ready
+    expect stage_of(inquiry) == if is_mended { :ready } else { :all_clear }
 
     for string in String.all { inquiry.take_back(:string(string)) }
     expect inquiry.suspects().is_empty()
