@@ -20,10 +20,6 @@ To run it, with Node 22.15 or later:
     stet prove             # proves the claims
     stet release           # writes the site to site/dist
 
-## A question for the owner
-
-**Should a feel count towards "Ready to go on"?** Today it doesn't, since that must always rest on a passed test for each fault. So after a repair, the key may ask for a test with no lamp lit, or say "Not ready yet". The plain "All clear" has no such rule, and a feel does count there.
-
 ## What the owner has decided
 
 - **The dark wins over a high-contrast theme.** The panel stays amber on black.
@@ -54,7 +50,7 @@ To run it, with Node 22.15 or later:
 
 These must always hold:
 
-- "Ready to go on" shows only when, since the last repair, he has passed for each of the 14 faults a test that would have shown it.
+- "All clear" and "Ready to go on" show only when, since any last repair, he has passed for each of the 14 faults a test that would have shown it.
 - A fault is in play exactly as long as it fits every answer since the last repair.
 - Recording a repair and taking it back changes nothing.
 
@@ -63,8 +59,7 @@ These must always hold:
 - **Saying so.** The card of a slack or snapped fault has "This string feels fine", while either of that string's two faults is in play. It clears both, and closes the card. A crossed pair's card has no such button.
 - **It's an answer.** It's listed in its turn, as in "Left knee string: Feels fine", and a card names it as in "Cleared by feel, level hang". It can be taken back, by its button or Backspace. It outlasts a reload, ends Undo, and is put aside by a repair.
 - **It isn't a test.** The key never asks for it, and it doesn't count towards "Test 2". It can't answer a check, or pass or fail a repair. The key carries on from the faults that are left.
-- **It can't make him "Ready to go on",** since that takes a test for each fault. If every lamp is out after a repair and nothing has looked wrong, but only a feel has cleared some fault, the key asks the first untried test that would show such a fault. If those tests were all unclear, it says "Not ready yet", and offers to retry them. The lamps stay out meanwhile.
-- **Before any repair, it does count towards "All clear".**
+- **It counts towards neither "All clear" nor "Ready to go on",** since each takes a test for every fault. If every lamp is out and nothing has looked wrong, but only a feel has cleared some fault, the key asks the first untried test that would show such a fault. It says why: "A string that feels fine still has a test to pass." If those tests were all unclear, it says "Not ready yet", and offers to retry them. The lamps stay out meanwhile, and the drawing's caption never speaks of lit strings when there are none.
 
 These must always hold:
 
@@ -105,9 +100,9 @@ An answer is *right* if he really moves that way, and a feel is right if the str
 
 **The verdict** (verdict.stet)
 
-- "All clear" comes exactly when there's no repair, every fault is cleared and nothing has looked wrong. By then he has passed for each fault, except the slack and snapped faults of a string that felt fine.
+- "All clear" comes exactly when there's no repair, nothing has looked wrong, and he has passed for every fault.
 - "Ready to go on" comes exactly when there's a repair, nothing has looked wrong, no check is open, and he has passed for every fault since the last repair.
-- If every lamp is out after a repair and he lacks only such a pass, the key asks an untried test that could give it. If those tests were all unclear, it's "Not ready yet", with just those to retry.
+- If every lamp is out and he lacks only such a pass, the key asks an untried test that could give it. If those tests were all unclear, it's "Not ready yet", with just those to retry.
 - Without a feel, the key never asks those extra tests or says "Not ready yet". That's the proved part of the rule that nothing changes if you never press "This string feels fine".
 - If he has just one of the 14 faults and your answers are right, any verdict is that fault or a tie that holds it.
 - Two faults that no test separates stay or go together, and a tie holds every suspect. Its retries are just the unclear tests that would narrow it. If there are none, no test separates it.
@@ -154,7 +149,7 @@ An answer is *right* if he really moves that way, and a feel is right if the str
 - They don't say which change each button makes, or that a press or a key is heard at all. So it's only tested that pressing a lamp changes no answer, and that Undo is offered and ends when it should.
 - Where several tests would meet a rule above, they don't say which is asked. That includes a repair's check.
 - They end where the answers and repairs are handed over to be saved. Only the dimmer and From behind save anything else, and it's only tested that they leave the answers alone.
-- They trust your answers. One wrong answer or feel can clear the real fault, and end in "All clear".
+- They trust your answers. One wrong answer or feel can clear the real fault, and a wrong answer to a test can end in "All clear".
 - They take him to have one fault at most. With two, a repair that didn't work can even be listed as "Passed".
 - Those about the page assume that it runs as Stet's experimental model of pages says.
 - They can't say that a real puppet moves as the model does.
@@ -167,13 +162,13 @@ Saved answers and repairs are checked as they're loaded, including the answers t
 
 - With clear answers, it takes three tests or fewer to reach any fault, or the tied pair.
 - Whichever tests are unclear at first, retrying them with right answers ends in the right verdict. That's tried for every fault and a sound king, with every set of unclear tests, before any repair and after each of the 14.
-- So it does after feels. A mended, sound king ends up ready with every set of felt strings and of unclear tests. Before any repair, generated faults, feels and unclear tests end in the right verdict.
+- So it does after feels. A sound king ends up with the all clear, or ready if he's been mended, with every set of felt strings and of unclear tests. Before any repair, generated faults, feels and unclear tests end in the right verdict.
 - The words. Each test's instruction and question are compared with the strings that the model pulls. The answers, repair notes, routes and labels are read back too. A repair has to lift whatever its fault lets drop, before the thread is tied off. Every side that an instruction, a repair step or a route names has to be his. Every step that cuts has to depend on a break, in a note that begins by feeling the string. The cards that each note offers are compared with a list.
 - Neither switch changes the answers, as they're shown or as they're saved. That's tried at every setting of both, with none to three answers.
-- Each of the nine tests fits without scrolling on four sizes of phone on its side, from 667 by 375 to 932 by 430, with "his left" and "his right" at least 13 px tall. So does each check, as soon as its repair is recorded, and on two upright phones too. Before any repair, a confirming test has a verdict above it, and may need scrolling.
+- Each of the nine tests fits without scrolling on four sizes of phone on its side, from 667 by 375 to 932 by 430, with "his left" and "his right" at least 13 px tall. So does each check, as soon as its repair is recorded, and a felt string's test with its reason, and those on two upright phones too. Before any repair, a confirming test has a verdict above it, and may need scrolling.
 - The warning that nothing has looked wrong is on a small phone's first screen, above any repair, and in the part that's announced to screen readers. That's tried on each false alarm that a sound king gets when tests are unclear, none is taken back and there's no repair.
 - All that the page shows and does: the lamps, the counts, the drawings, the verdict with its warning and its advice to record the repair, the list of repairs, which fault a note records, which cards have "This string feels fine" and which string it crosses off, a test's number, which button does what, what a screen reader calls it, double taps, saving and the layout on a phone. Generated runs of presses, keys and reloads are compared with plain lists of answers and repairs (session.tests).
-- The light (test/light.mjs). It photographs 26 screens in Chromium, including a fault's card, a check, the list of repairs, a toast, a notice and a phone held both ways. Each is taken at full brightness. Five, including a card and a toast, are also taken at the dimmer's lowest, with and without a high-contrast theme. slow/light.sh does that for them all, so run it after any change to the styles. No pixel may be brighter than the panel's ambers as the dimmer scales them, and no screen may give off over 2% of a white one's light. A new kind of screen needs a row in site/src/scenes.tests.
+- The light (test/light.mjs). It photographs 27 screens in Chromium, including a fault's card, a check, the list of repairs, a toast, a notice and a phone held both ways. Each is taken at full brightness. Five, including a card and a toast, are also taken at the dimmer's lowest, with and without a high-contrast theme. slow/light.sh does that for them all, so run it after any change to the styles. No pixel may be brighter than the panel's ambers as the dimmer scales them, and no screen may give off over 2% of a white one's light. A new kind of screen needs a row in site/src/scenes.tests.
 
 Nothing checks other browsers, the browser's own bars, or how much light a real screen throws in the wings.
 

@@ -181,6 +181,28 @@ test "on a phone held either way, recording a repair from far down the page show
   }
 }
 
+test "on a phone held either way, a felt string's test fits with its reason" {
+  set_time_limit(120s)
+  (width, height) = each((320, 700), (390, 700), (800, 390), (667, 375), (740, 360), (932, 430))
+  tab = open_tab("/")
+  tab.resize(width, height)
+  tab.set_reduced_motion(true)
+  for string in rig.String.all {
+    card = Fault.all.first_where(fault => fault.strings == [string]) else panic("it can go slack")
+    press_each(tab, [lamp(card), steps.feels_fine])
+  }
+
+  // These clear the crossed pairs. The other seven tests are then owed.
+  press_each(tab, ["His left, all the way", "His left, all the way"])
+  while tab.is_visible("I can't tell") {
+    expect tally(tab) == "0 of 14 in play" and prompt(tab).has(steps.owed_reason)
+    expect_test_to_fit(tab, width, height)
+    press_each(tab, ["I can't tell"])
+  }
+
+  expect prompt(tab)[0] == "Not ready yet"
+}
+
 test "after any fumbling in the dark, the lamps agree with the answers that are listed" {
   set_time_limit(120s)
   tab = open_tab("/")

@@ -3,6 +3,7 @@
 .prompt h2 { font: 400 clamp(1.45rem, 2.5vw, 2.1rem)/1.15 var(--font-heading) }
 .detail { color: var(--amber-soft) }
 .detail.asks { color: var(--amber); font: italic 1.3rem/1.2 var(--font-heading) }
+.reason { color: var(--amber-soft); font-size: 0.875rem; line-height: 1.2 }
 
 .retries { display: flex; flex-wrap: wrap; gap: 0.5rem }
 .retries button { min-height: 2.75rem; border-color: var(--amber-edge) }
@@ -21,4 +22,5 @@
   .prompt { gap: 0.2rem; min-height: 0; margin: 0; padding: 0 }
   .prompt h2 { font-size: clamp(1.15rem, 2.8vw, 1.45rem) }
   .detail.asks { font-size: 1.15rem }
+  .reason { font-size: 0.8rem; line-height: 1 }
 }

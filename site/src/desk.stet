@@ -54,7 +54,7 @@ live prompt = match session.stage {
   :not_ready(_) => Prompt {
     legend: "Not ready yet",
     heading: "He still has a test to pass",
-    detail: "After a repair, even a string that feels fine has to pass a test. Retry one where you couldn't tell.",
+    detail: "Even a string that feels fine has to pass a test. Retry one where you couldn't tell.",
   }
   :no_fit => Prompt {
     legend: "No match",
@@ -88,6 +88,9 @@ pub view Desk() {
       <p class="legend">{@prompt.legend}</p>
       <h2>{@prompt.heading}</h2>
       <p class="detail" class.asks={session.stage is :checking(_) | :asking(_)}>{@prompt.detail}</p>
+      if session.stage is :asking(_) and session.suspects.is_empty() {
+        <p class="reason">"A string that feels fine still has a test to pass."</p>
+      }
     </div>
     if @precaution is some(precaution) {
       <div class="confirmation">

@@ -102,9 +102,9 @@ test "6: a repair puts a feel aside, and a feel after it leaves the check open" 
 
 // The rest aren't the owner's. They're about a feel that helps to put out every lamp.
 
-test "with no repair, a feel counts towards the all clear" {
+test "with no repair, a feel doesn't stand in for an unclear test" {
   tab = start([hangs_true, unclear, left_high, left_high, lamp(:back_slack), feels_fine])
-  expect prompt(tab)[0] == "All clear"
+  expect prompt(tab)[0] == "Not ready yet" and tab.texts(css(".retries button")) == ["Retry nod"]
 }
 
 test "after a repair, a string that feels fine is still tested before he's ready" {

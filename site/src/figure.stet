@@ -12,7 +12,8 @@ pub view Figure() {
     </div>
     <figcaption>
       if session.open_test is not none {
-        "A sound king does this. Lit strings are still suspect."
+        "A sound king does this."
+        if not session.suspects.is_empty() { " Lit strings are still suspect." }
       } else if @pose.fault is not none {
         "The ring marks what to mend."
       } else if session.suspects.is_empty() {

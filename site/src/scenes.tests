@@ -19,6 +19,14 @@ const to_not_ready: [Str] = [
   "His left, all the way", "I can't tell", "Back string slack: in play", steps.feels_fine,
 ]
 
+const to_owed_test: [Str] = [
+  "Nothing, he hangs true",
+  "Back string slack: in play",
+  steps.feels_fine,
+  "His left, all the way",
+  "His left, all the way",
+]
+
 pub table Scene   | shows: Str          | presses: [Str] {
   question        | "What hangs wrong?" | []
   from_behind     | "Which knee lifts?" | ["From behind", "One foot drags"]
@@ -46,6 +54,7 @@ pub table Scene   | shows: Str          | presses: [Str] {
   check_on_side   | "he goes back on"   | to_check
   phone_feel      | "string feels fine" | [lamp]
   not_ready       | "Not ready yet"     | to_not_ready
+  owed_test       | "a test to pass"    | to_owed_test
 }
 
 // The gate also takes these with the dimmer down, and under a high-contrast theme. The page, a card

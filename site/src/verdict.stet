@@ -53,7 +53,7 @@ spec fn is_owed(test: Test, inquiry: Inquiry) -> Bool {
   }
 }
 
-// A feel puts out lamps, but after a repair he isn't ready while any of these is left.
+// A feel puts out lamps, but he has neither all clear while any of these is left.
 fn owed_tests(inquiry: Inquiry) -> List<Test> {
   claim every test: Test { result.has(test) == is_owed(test, inquiry) }
 
@@ -78,13 +78,13 @@ pub fn stage_of(inquiry: Inquiry) -> Stage {
   spec is_checked = due_check(inquiry) is none
   spec is_cleared = is_checked and inquiry.suspects().is_empty()
   spec is_mended = not inquiry.repairs.is_empty()
-  claim (result is :all_clear) == (is_cleared and looks_sound(inquiry) and not is_mended)
   claim (result is :no_fit) == (is_cleared and not looks_sound(inquiry))
 
   // If only a feel has cleared some fault, its tests are asked, and then offered for a retry.
-  spec seems_ready = is_cleared and looks_sound(inquiry) and is_mended
+  spec seems_ready = is_cleared and looks_sound(inquiry)
   spec is_owing = seems_ready and (any test: Test { is_owed(test, inquiry) })
-  claim (result is :ready) == (seems_ready and not is_owing)
+  claim (result is :all_clear) == (seems_ready and not is_owing and not is_mended)
+  claim (result is :ready) == (seems_ready and not is_owing and is_mended)
   claim (result is :not_ready(_)) == (is_owing and next_owed_test(inquiry) is none)
   claim if result is :not_ready(retries) { retries == owed_tests(inquiry) }
 
@@ -110,11 +110,11 @@ pub fn stage_of(inquiry: Inquiry) -> Stage {
   suspects = inquiry.suspects()
   if suspects.is_empty() {
     if has_seen_trouble(inquiry) { return :no_fit }
-    if inquiry.repairs.is_empty() { return :all_clear }
     if next_owed_test(inquiry) is some(test) { return :asking(test) }
     retries = owed_tests(inquiry)
     prove retries.is_empty() or retries.has(retries[0])
-    return if retries.is_empty() { :ready } else { :not_ready(retries) }
+    if not retries.is_empty() { return :not_ready(retries) }
+    return if inquiry.repairs.is_empty() { :all_clear } else { :ready }
   }
 
   if next_test(inquiry) is some(test) { return :asking(test) }

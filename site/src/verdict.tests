@@ -106,6 +106,8 @@ test "whichever sound strings feel fine, the key ends in the right verdict" (
     if rig.trouble_with(string, real) is none | some(:crossed) { inquiry.feel(string) }
   }
 
+  // As above, a sound king may have the felt strings' tests to come.
   see_through(edit inquiry, real, unclear)
+  if real is none { see_through(edit inquiry, real, unclear) }
   expect stage_of(inquiry) == right_verdict(real) and not is_unconfirmed(inquiry)
 }
