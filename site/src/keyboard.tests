@@ -1,4 +1,4 @@
-import test_tabs { css, open_tab, wait }
+import test_tabs { BrowserTab, css, open_tab, wait }
 import ./steps { press_keys, prompt }
 import ./rig
 
@@ -38,6 +38,31 @@ test "a key that's held down answers once" {
   wait(1s)
   tab.key_repeat("3")
   expect tab.count(css(".said")) == 1
+}
+
+fn press_apart(tab: BrowserTab, keys: [Str], gap: Duration) {
+  for name in keys {
+    tab.press(name)
+    wait(gap)
+  }
+}
+
+test "3, 0 and 4 name the right knee, however fast they come" {
+  tab = open_tab("/")
+  press_apart(tab, ["3", "0", "4"], each(50ms, 250ms, 500ms))
+  expect prompt(tab)[1] == "Right knee string snapped"
+}
+
+test "the same key counts each time that it's pressed" {
+  tab = open_tab("/")
+  press_apart(tab, ["3", "0", "0", "0"], 50ms)
+  expect prompt(tab)[1] == "It's one of these four"
+}
+
+test "a double tap on an answer still answers just its own test" {
+  tab = open_tab("/")
+  tab.double_click("One foot drags")
+  expect tab.texts(css(".said")) == ["Level hang: One foot drags"]
 }
 
 test "the keys don't answer from behind a fault's card" {
