@@ -59,6 +59,51 @@ test "the same key counts each time that it's pressed" {
   expect prompt(tab)[1] == "It's one of these four"
 }
 
+table Key   | pressed: Str {
+  one       | "1"
+  two       | "2"
+  three     | "3"
+  four      | "4"
+  unclear   | "0"
+  mended    | "m"
+  take_back | "backspace"
+  restart   | "s"
+}
+
+data Stroke { pause_ms: Int where 0 <= it <= 400, which: Key }
+type Strokes = List<Stroke> where 4 <= it.size <= 10
+
+test "any keys, at any pace after a tap, do just what they do when they're pressed slowly" (
+  strokes: Strokes,
+) {
+  set_time_limit(120s)
+  (slow, quick) = (open_tab("/"), open_tab("/", browser: "quick"))
+  for tab in [slow, quick] { tab.set_frame_rate(1) }
+  steps.press_each(slow, ["One foot drags"])
+  press_keys(slow, strokes.map(stroke => stroke.which.pressed))
+
+  quick.click("One foot drags")
+  for stroke in strokes {
+    wait(Duration.from_ms(stroke.pause_ms))
+    quick.press(stroke.which.pressed)
+  }
+
+  wait(session.settle_time)
+  expect quick.stored(:session, "inquiry") == slow.stored(:session, "inquiry")
+  expect quick.screen() == slow.screen()
+}
+
+test "a tap is ignored for 350 ms after the latest change, even one by a quick key" {
+  tab = open_tab("/")
+  press_apart(tab, ["3"], each(0ms, 200ms, 400ms))
+  press_apart(tab, ["0"], 349ms)
+  tab.click("Neither one")
+  expect prompt(tab)[0] == "Test 3 · Right step"
+  wait(1ms)
+  tab.click("Neither one")
+  expect prompt(tab)[1] == "Right knee string snapped"
+}
+
 test "a double tap on an answer still answers just its own test" {
   tab = open_tab("/")
   tab.double_click("One foot drags")
