@@ -7,8 +7,8 @@ Hang the king up, do the test that the drawing acts out, and press the picture t
 - **Take back** removes any answer, and says first how many suspects that will restore.
 - Press a **lamp** to see its fault, to find out which answer cleared it, or to say **This string feels fine**.
 - Left and right are always the king's own. **From behind** turns the drawings round, and the slider dims the panel. Both are remembered.
-- The keys are 1 to 4 to answer, 0 if you can't tell, M to record the repair of a verdict's one fault, Backspace to take back, and S to start over.
-- Answers and repairs outlast a reload, but a new tab starts afresh. A second change to them within 350 ms is ignored, as a double tap.
+- The keys are 1 to 4 to answer, 0 if you can't tell, M to record the repair of a verdict's one fault, Backspace to take back, and S to start over. Every fresh press counts, however soon it comes, so the same keys give the same answers at any pace. A held key counts once.
+- Answers and repairs outlast a reload, but a new tab starts afresh. A tap or click that would change them within 350 ms of the last change is ignored, as a double tap.
 
 To run it, with Node 22.15 or later:
 
@@ -46,7 +46,7 @@ To run it, with Node 22.15 or later:
   - "Passed": since that repair, he has done what a sound king does in a test that would have shown that fault. Answers that a later repair put aside count, and those that were taken back don't.
   - "Not checked".
 - **Taking it back.** The last repair can be taken back, by its button or Backspace, while no answer follows it. The answers that it put aside come back as they stood.
-- **Start over** clears the answers and the repairs, and Undo brings both back. A new answer or repair ends Undo.
+- **Start over** clears the answers and the repairs, and Undo brings both back. Undo lasts ten seconds, and a new answer or repair ends it sooner.
 
 These must always hold:
 
@@ -164,6 +164,7 @@ Saved answers and repairs are checked as they're loaded, including the answers t
 - Whichever tests are unclear at first, retrying them with right answers ends in the right verdict. That's tried for every fault and a sound king, with every set of unclear tests, before any repair and after each of the 14.
 - So it does after feels. A sound king ends up with the all clear, or ready if he's been mended, with every set of felt strings and of unclear tests. Before any repair, generated faults, feels and unclear tests end in the right verdict.
 - The words. Each test's instruction and question are compared with the strings that the model pulls. The answers, repair notes, routes and labels are read back too. A repair has to lift whatever its fault lets drop, before the thread is tied off. Every side that an instruction, a repair step or a route names has to be his. Every step that cuts has to depend on a break, in a note that begins by feeling the string. The cards that each note offers are compared with a list.
+- Quick keys. Generated runs of keys, 0 to 400 ms apart, end just as they do when they're pressed slowly.
 - Neither switch changes the answers, as they're shown or as they're saved. That's tried at every setting of both, with none to three answers.
 - Each of the nine tests fits without scrolling on four sizes of phone on its side, from 667 by 375 to 932 by 430, with "his left" and "his right" at least 13 px tall. So does each check, as soon as its repair is recorded, and a felt string's test with its reason, and those on two upright phones too. Before any repair, a confirming test has a verdict above it, and may need scrolling.
 - The warning that nothing has looked wrong is on a small phone's first screen, above any repair, and in the part that's announced to screen readers. That's tried on each false alarm that a sound king gets when tests are unclear, none is taken back and there's no repair.

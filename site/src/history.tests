@@ -63,6 +63,15 @@ test "the offer to undo goes once a new answer is given" {
   expect not tab.is_visible("Undo")
 }
 
+test "the offer to undo lasts ten seconds" {
+  tab = open_tab("/")
+  press_each(tab, ["One foot drags", "Start over"])
+  wait(9900ms)
+  expect tab.is_visible("Undo")
+  wait(200ms)
+  expect not tab.is_visible("Undo")
+}
+
 test "the second half of a double tap on Undo takes nothing back" {
   tab = open_tab("/")
   press_each(tab, ["One foot drags", "Start over"])

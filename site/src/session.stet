@@ -16,11 +16,11 @@ pub live suspects = @current.suspects()
 pub live stage = verdict.stage_of(@current)
 pub live open_test = verdict.open_test(@current)
 
-// Returns false if nothing changed.
-pub fn carry_out(asked: Request) -> ignorable Bool {
+// Returns false if nothing changed. A key needn't wait for the buttons to settle.
+pub fn carry_out(asked: Request, is_by_key: Bool = false) -> ignorable Bool {
   before = @current
   changed = outcome(before, asked)
-  if move_to.running or changed == before { return false }
+  if (move_to.running and not is_by_key) or changed == before { return false }
   move_to(changed)
 
   // An offer to undo ends once a new inquiry has begun.
@@ -29,7 +29,7 @@ pub fn carry_out(asked: Request) -> ignorable Bool {
 }
 
 action move_to(changed: Inquiry) {
-  skip if running
+  restart if running
 
   @saved.set(changed)
   await sleep(settle_time)
