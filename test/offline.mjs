@@ -1,8 +1,10 @@
 #!/usr/bin/env node
-// Checks in Chromium that the built page opens with no signal, as dim as it was left.
+// Checks in Chromium that the built page opens with no signal, as it was left, and that a newer
+// release still arrives when there is one.
 import assert from "node:assert/strict";
+import { execFileSync } from "node:child_process";
 import { once } from "node:events";
-import { mkdtempSync, readFileSync, rmSync } from "node:fs";
+import { cpSync, mkdtempSync, readFileSync, rmSync, writeFileSync } from "node:fs";
 import { createServer } from "node:http";
 import { tmpdir } from "node:os";
 import { extname, join } from "node:path";
@@ -15,11 +17,15 @@ const lowest = 30;
 const types = { ".html": "text/html", ".js": "text/javascript", ".css": "text/css" };
 
 let release = process.env.SITE;
+
+// It's good, none, stalled (no reply comes), failing (an error comes) or fading (only the document comes).
 let signal = "good";
 
 const server = createServer((request, response) => {
-  if (signal === "none") return request.socket.destroy();
   const { pathname } = new URL(request.url, "http://site");
+  if (signal === "none" || (signal === "fading" && pathname !== "/")) return request.socket.destroy();
+  if (signal === "stalled") return;
+  if (signal === "failing") return response.writeHead(503).end("Try again later.");
   const path = join(release, pathname === "/" ? "index.html" : pathname);
   try {
     const body = readFileSync(path);
@@ -71,25 +77,90 @@ async function letItSave(tab) {
   await sleep(2000);
 }
 
-async function loseSignal(tab) {
-  signal = "none";
+async function setSignal(tab, kind) {
+  signal = kind;
   await tab.send("Network.clearBrowserCache");
 }
 
+// Builds a copy of the project that has another heading, and returns its site.
+function buildNewerRelease(heading) {
+  const copy = join(scratch, "newer");
+  for (const path of ["package.stet", "saved", "site/src", "site/index.html", "site/style.css"]) {
+    cpSync(path, join(copy, path), { recursive: true });
+  }
+
+  const app = join(copy, "site/src/app.stet");
+  writeFileSync(app, readFileSync(app, "utf8").replace("Marionette Fault Finder", heading));
+  execFileSync("stet", ["build"], { cwd: copy, stdio: "pipe" });
+  return join(copy, "site/tmp/site");
+}
+
+const wholeScreen = `document.body.innerText + document.querySelector("[aria-pressed]").ariaPressed`;
+
 try {
-  const tab = await openPhoneTab();
+  let tab = await openPhoneTab();
   await expectText(tab, "Test 1 · Level hang");
   await dim(tab);
   await press(tab, "One foot drags");
   await letItSave(tab);
 
-  await loseSignal(tab);
+  await setSignal(tab, "none");
   await tab.reload();
   await expectText(tab, "Test 2 · Left step");
   await expectDim(tab);
   await press(tab, "Neither one");
   assert.equal(await tab.evaluate(`document.querySelector(".prompt h2").textContent`), "Left knee string snapped");
   console.log("ok: it reloads with no signal");
+
+  for (const label of ["I've mended this", "His left, all the way", "From behind"]) await press(tab, label);
+  const before = await tab.evaluate(wholeScreen);
+  for (const kind of ["none", "stalled", "failing"]) {
+    await setSignal(tab, kind);
+    const frames = await tab.film(async () => {
+      await tab.reload();
+      await expectText(tab, "Left knee string snapped: Passed");
+      await expectDim(tab);
+    });
+
+    assert.equal(await tab.evaluate(wholeScreen), before);
+    assert(frames.length > 0);
+    for (const frame of frames) {
+      assert.deepEqual(problemsWith(measure(decodePng(frame)), lowest, { mayBeBlank: true }), []);
+    }
+
+    console.log(`ok: with signal "${kind}", a reload keeps everything, and none of ${frames.length} frames is brighter`);
+  }
+
+  await setSignal(tab, "none");
+  await browser.close();
+  browser = startChromium(join(scratch, "profile"));
+  for (const path of ["/", "/index.html", "/?from=bookmark", "/#announcement"]) {
+    tab = await openPhoneTab(path);
+    await expectText(tab, "Test 1 · Level hang");
+    await expectDim(tab);
+    console.log(`ok: on another night, ${path} opens afresh with no signal`);
+  }
+
+  await press(tab, "One foot drags");
+  release = buildNewerRelease("A newer release");
+  for (const kind of ["fading", "none"]) {
+    await setSignal(tab, kind);
+    await tab.reload();
+    await expectText(tab, "Test 2 · Left step");
+    await expectDim(tab);
+  }
+
+  console.log("ok: a release that only half arrives doesn't spoil the saved copy");
+
+  for (const kind of ["good", "none"]) {
+    await setSignal(tab, kind);
+    await tab.reload();
+    await expectText(tab, "A newer release");
+    await expectText(tab, "Test 2 · Left step");
+    await expectDim(tab);
+    await letItSave(tab);
+    console.log(`ok: with signal "${kind}", a reload gives the newer release`);
+  }
 } finally {
   await browser.close();
   server.close();

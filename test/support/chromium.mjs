@@ -44,6 +44,7 @@ export function startChromium(profile) {
     return new Tab(
       (method, params) => send(method, params, sessionId),
       (event) => next(`${sessionId} ${event}`),
+      (event, listener) => messages.on(`${sessionId} ${event}`, ({ params }) => listener(params)),
     );
   }
 
@@ -56,8 +57,16 @@ export function startChromium(profile) {
 }
 
 class Tab {
-  constructor(send, next) {
+  frames = [];
+
+  constructor(send, next, listen) {
     Object.assign(this, { send, next });
+    listen("Page.screencastFrame", ({ data, sessionId }) => {
+      this.frames.push(Buffer.from(data, "base64"));
+
+      // This only asks for the next frame, and is refused while the tab is between two pages.
+      send("Page.screencastFrameAck", { sessionId }).catch(() => {});
+    });
   }
 
   async evaluate(expression) {
@@ -81,6 +90,14 @@ class Tab {
 
   async reload() {
     await Promise.all([this.next("Page.loadEventFired"), this.send("Page.reload")]);
+  }
+
+  // Returns the frames that the tab showed during the steps.
+  async film(steps) {
+    await this.send("Page.startScreencast", { format: "png" });
+    await steps();
+    await this.send("Page.stopScreencast");
+    return this.frames.splice(0);
   }
 
   async screenshot() {

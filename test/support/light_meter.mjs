@@ -22,7 +22,7 @@ export function measure(bytes) {
   return { peak, light: total / (bytes.length / 3) };
 }
 
-export function problemsWith({ peak, light }, setting) {
+export function problemsWith({ peak, light }, setting, { mayBeBlank = false } = {}) {
   const limit = brightestAmber.map((level) => Math.round((level * setting) / 100));
   const problems = [];
   if (peak.some((level, channel) => level > limit[channel] + rounding)) {
@@ -30,7 +30,7 @@ export function problemsWith({ peak, light }, setting) {
   }
 
   // Without this, a blank screen would pass.
-  if (peak[0] < limit[0] * 0.75) problems.push("nothing is bright enough to read");
+  if (!mayBeBlank && peak[0] < limit[0] * 0.75) problems.push("nothing is bright enough to read");
   if (light > (mostLight * setting) / 100) problems.push("it gives off too much light");
   return problems;
 }
