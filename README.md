@@ -9,12 +9,13 @@ Hang the king up, do the test that the drawing acts out, and press the picture t
 - Left and right are always the king's own. **From behind** turns the drawings round, and the slider dims the panel. Both are remembered.
 - The keys are 1 to 4 to answer, 0 if you can't tell, M to record the repair of a verdict's one fault, Backspace to take back, and S to start over. Every fresh press counts, however soon it comes, so the same keys give the same answers at any pace. A held key counts once.
 - Answers and repairs outlast a reload, but a new tab starts afresh. A tap or click that would change them within 350 ms of the last change is ignored, as a double tap.
+- It opens with no signal, once it has been opened with one. See "With no signal" for the limits.
 
 To run it, with Node 22.15 or later:
 
     stet run --watch       # serves the page
     stet test              # runs the tests, some of them in Chromium
-    stet test --scripts    # also measures the screen's light
+    stet test --scripts    # also measures the screen's light, and opens it with no signal
     slow/light.sh          # measures it in full, which takes over a minute
     slow/light_leaks.sh    # checks that the measuring catches spoiled styles
     stet prove             # proves the claims
@@ -66,6 +67,18 @@ These must always hold:
 - Saying that a string feels fine clears no fault but that string's slack and snapped ones.
 - Saying so and taking it back leaves the answers and repairs as they were.
 - If it's never pressed, the suspects, tests and verdicts are what they'd be without the button.
+
+## With no signal
+
+Once the released page has been opened with a signal, the browser keeps a copy. It then reloads or opens without one, with the answers, repairs and switches as they'd otherwise be, and no brighter than it was set. With a signal, a reload brings any newer release, which becomes the copy. If the signal is too weak to bring it in about three seconds, the copy opens, and the newer release is fetched for next time.
+
+In these cases there's no copy to open, so with no signal you get the browser's own error page, which may be white:
+
+- **A first visit,** in each browser and at each site that serves the page.
+- **A first visit that was too short.** The copy is saved a second or two after the page appears, and later on a weak signal.
+- **The browser has dropped the copy.** It does when you clear the site's data or close a private window. It may when storage is short, or when the page hasn't been opened for a while, which in Safari can be a week. So open it with a signal on the day.
+- **The browser can't keep one.** The page has to be served over https, or from localhost, to a browser that allows service workers and has room.
+- **A hard reload,** such as Shift with Reload, which skips the copy.
 
 ## The stringing plan
 
@@ -170,6 +183,7 @@ Saved answers and repairs are checked as they're loaded, including the answers t
 - The warning that nothing has looked wrong is on a small phone's first screen, above any repair, and in the part that's announced to screen readers. That's tried on each false alarm that a sound king gets when tests are unclear, none is taken back and there's no repair.
 - All that the page shows and does: the lamps, the counts, the drawings, the verdict with its warning and its advice to record the repair, the list of repairs, which fault a note records, which cards have "This string feels fine" and which string it crosses off, a test's number, which button does what, what a screen reader calls it, double taps, saving and the layout on a phone. Generated runs of presses, keys and reloads are compared with plain lists of answers and repairs (session.tests).
 - The light (test/light.mjs). It photographs 27 screens in Chromium, including a fault's card, a check, the list of repairs, a toast, a notice and a phone held both ways. Each is taken at full brightness. Five, including a card and a toast, are also taken at the dimmer's lowest, with and without a high-contrast theme. slow/light.sh does that for them all, so run it after any change to the styles. No pixel may be brighter than the panel's ambers as the dimmer scales them, and no screen may give off over 2% of a white one's light. A new kind of screen needs a row in site/src/scenes.tests.
+- Opening with no signal (test/offline.mjs). In Chromium, with its ordinary cache cleared, the built page is reloaded with no signal, a stalled one and a failing host, and each frame that's captured is held to the same limits on light. It's also opened after the browser has been closed. A newer release has to arrive with a signal and stay without one, and one that only half arrives mustn't spoil the copy.
 
 Nothing checks other browsers, the browser's own bars, or how much light a real screen throws in the wings.
 

@@ -1,4 +1,5 @@
 import notices { Notices }
+import site
 import widgets/toasts
 import ./desk { Desk }
 import ./fault_card { OpenCard }
@@ -11,6 +12,9 @@ import ./repair_note
 import ./request
 import ./session
 import ./switches { Switches }
+
+// There's often no signal in the wings, and the browser's error page is white.
+const config = site.Config { offline: site.Offline {} }
 
 // These cover every handler, including any that's added later. The inquiry is only ever replaced
 // by the outcome of a request.
