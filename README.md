@@ -7,6 +7,7 @@ Hang the king up, do the test that the drawing acts out, and press the picture t
 - **Take back** removes any answer, and says first how many suspects that will restore.
 - Press a **lamp** to see its fault, to find out which answer cleared it, or to say **This string feels fine**.
 - Left and right are always the king's own. **From behind** turns the drawings round, and the slider dims the panel. Both are remembered.
+- A finger sets the dimmer only by dragging its knob sideways. A swipe up or down from it never changes the brightness, even for a moment, and nor does a tap on its track. The mouse and the arrow keys set it as usual.
 - The keys are 1 to 4 to answer, 0 if you can't tell, M to record the repair of a verdict's one fault, Backspace to take back, and S to start over. Every fresh press counts, however soon it comes, so the same keys give the same answers at any pace. A held key counts once.
 - Answers and repairs outlast a reload, but a new tab starts afresh. A tap or click that would change them within 350 ms of the last change is ignored, as a double tap.
 - It opens with no signal, once it has been opened with one. See "With no signal" for the limits.
@@ -178,6 +179,7 @@ Saved answers and repairs are checked as they're loaded, including the answers t
 - So it does after feels. A sound king ends up with the all clear, or ready if he's been mended, with every set of felt strings and of unclear tests. Before any repair, generated faults, feels and unclear tests end in the right verdict.
 - The words. Each test's instruction and question are compared with the strings that the model pulls. The answers, repair notes, routes and labels are read back too. A repair has to lift whatever its fault lets drop, before the thread is tied off. Every side that an instruction, a repair step or a route names has to be his. Every step that cuts has to depend on a break, in a note that begins by feeling the string. The cards that each note offers are compared with a list.
 - Quick keys. Generated runs of keys, 0 to 400 ms apart, end just as they do when they're pressed slowly.
+- A finger on the dimmer, in Chromium (dimmer.tests). Seven shapes of swipe, from five places at three settings, leave it alone. Dragging its knob, the mouse and the keys set it.
 - Neither switch changes the answers, as they're shown or as they're saved. That's tried at every setting of both, with none to three answers.
 - Each of the nine tests fits without scrolling on four sizes of phone on its side, from 667 by 375 to 932 by 430, with "his left" and "his right" at least 13 px tall. So does each check, as soon as its repair is recorded, and a felt string's test with its reason, and those on two upright phones too. Before any repair, a confirming test has a verdict above it, and may need scrolling.
 - The warning that nothing has looked wrong is on a small phone's first screen, above any repair, and in the part that's announced to screen readers. That's tried on each false alarm that a sound king gets when tests are unclear, none is taken back and there's no repair.

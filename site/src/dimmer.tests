@@ -129,3 +129,15 @@ test "after a swipe, the mouse, the keys and a screen reader still set the dimme
     }
   }
 }
+
+test "a second finger on the track isn't taken for a drag of the first, on the knob" {
+  tab = open_on_phone(30)
+  right = tab.bounding_box(slider).width - 2.0
+  tab.finger_down(slider, 7.0, 20.0)
+  tab.finger_down(slider, right, 20.0, finger: 2)
+  expect_setting(tab, 30)
+  tab.finger_up()
+  tab.finger_move(slider, right, 220.0, finger: 2)
+  tab.finger_up(finger: 2)
+  expect_setting(tab, 30)
+}
