@@ -108,6 +108,16 @@ test "a tie offers a retry of just the unclear tests that would break it" {
   expect steps.prompt(tab)[1] == "Left knee string snapped"
 }
 
+test "a tie offers a feel as well as a retry, while a feel would narrow it" {
+  tab = open_tab("/")
+  press_each(tab, ["One foot drags", "I can't tell", "I can't tell", "I can't tell"])
+  expect steps.prompt(tab)[1..] == ["It's one of these four", steps.retry_or_feel]
+
+  press_each(tab, [steps.lamp(:left_knee_slack), steps.feels_fine])
+  expect tab.texts(css("summary")) == ["Right knee string slack", "Right knee string snapped"]
+  expect steps.prompt(tab)[2] == steps.retry_only
+}
+
 test "someone who can never tell is left with every fault" {
   tab = open_tab("/")
   for _ in 0..9 { press_each(tab, ["I can't tell"]) }

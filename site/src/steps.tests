@@ -27,6 +27,8 @@ pub fn take_back(test: Test) -> Text {
 }
 
 pub const feels_fine = "This string feels fine"
+pub const retry_only = "Only a test where you couldn't tell would narrow it down."
+pub const retry_or_feel = "Retry a test, or feel a string and cross it off on its card."
 pub const owed_reason = "A string that feels fine still has a test to pass."
 
 pub fn take_back_feel(string: String) -> Text {
