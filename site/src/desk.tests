@@ -1,6 +1,8 @@
 import json
 import test_tabs { css, open_tab }
 import ./inquiry { Observation, Inquiry }
+import ./request
+import ./rig
 import ./steps { lit_lamps, mended, press_each }
 
 with test_tabs
@@ -116,6 +118,45 @@ test "a tie offers a feel as well as a retry, while a feel would narrow it" {
   press_each(tab, [steps.lamp(:left_knee_slack), steps.feels_fine])
   expect tab.texts(css("summary")) == ["Right knee string slack", "Right knee string snapped"]
   expect steps.prompt(tab)[2] == steps.retry_only
+}
+
+// One way to reach each tie, whatever is wrong with him and whichever tests are unclear.
+fn ties() -> List<Inquiry> {
+  var found = Map<List<Fault>, Inquiry>()
+  for real in Fault.all {
+    // Each bit says whether one test is unclear.
+    for unclear in 0..(1 << key.Test.all.size) {
+      var inquiry = Inquiry()
+      while verdict.stage_of(inquiry) is :asking(test) {
+        is_clear = (unclear >> Int(test)) % 2 == 0
+        seen = if is_clear { key.sign_of(test, real) } else { none }
+        inquiry.give(Observation { test, seen })
+      }
+
+      if verdict.stage_of(inquiry) is :tied(faults) { found[faults] = inquiry }
+    }
+  }
+
+  found.values()
+}
+
+test "every tie names just the things that would narrow it" {
+  set_time_limit(120s)
+  tab = open_tab("/")
+  tab.set_frame_rate(1)
+  for tie in ties() {
+    tab.store(:session, "inquiry", json.encode(tie))
+    tab.reload()
+    left = rig.String.all.map(string => request.outcome(tie, :feel(string)).suspects().size)
+    expect steps.prompt(tab)[2]
+      == if left.any(size => 0 < size < tie.suspects().size) {
+        steps.retry_or_feel
+      } else if tie.suspects() == [:back_slack, :back_snapped] {
+        "No test can separate them. Run a finger down the string to feel which it is."
+      } else {
+        steps.retry_only
+      }
+  }
 }
 
 test "someone who can never tell is left with every fault" {

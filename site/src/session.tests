@@ -314,6 +314,11 @@ fn Model.expect_verdict(self, tab: BrowserTab) {
   is_owed = @open_check() is none and @owed().any(test => @is_untried(test))
   expect lines.has(steps.owed_reason) == is_owed
 
+  named = @named_faults()
+  would_a_feel_help =
+    String.all.any(string => 0 < named.count(it => is_slack_or_snapped(string, it)) < named.size)
+  expect lines.has(steps.retry_or_feel) == would_a_feel_help
+
   names_faults = not titles.is_empty()
   expect tab.is_visible("Nothing has looked wrong yet. To be sure:")
     == (@looks_sound() and names_faults)
