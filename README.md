@@ -60,7 +60,8 @@ These must always hold:
 
 - **Saying so.** The card of a slack or snapped fault has "This string feels fine", while either of that string's two faults is in play. It clears both, and closes the card. A crossed pair's card has no such button.
 - **It's an answer.** It's listed in its turn, as in "Left knee string: Feels fine", and a card names it as in "Cleared by feel, level hang". It can be taken back, by its button or Backspace. It outlasts a reload, ends Undo, and is put aside by a repair.
-- **It isn't a test.** The key never asks for it, and it doesn't count towards "Test 2". It can't answer a check, or pass or fail a repair. The key carries on from the faults that are left.
+- **It isn't a test.** The key never waits for it, and it doesn't count towards "Test 2". It can't answer a check, or pass or fail a repair. The key carries on from the faults that are left.
+- **A tie suggests it** when crossing off some string would clear some of its faults and leave others: "Retry a test, or feel a string and cross it off on its card." No other tie does.
 - **It counts towards neither "All clear" nor "Ready to go on",** since each takes a test for every fault. If every lamp is out and nothing has looked wrong, but only a feel has cleared some fault, the key asks the first untried test that would show such a fault. It says why: "A string that feels fine still has a test to pass." If those tests were all unclear, it says "Not ready yet", and offers to retry them. The lamps stay out meanwhile, and the drawing's caption never speaks of lit strings when there are none.
 
 These must always hold:
@@ -119,7 +120,8 @@ An answer is *right* if he really moves that way, and a feel is right if the str
 - If every lamp is out and he lacks only such a pass, the key asks an untried test that could give it. If those tests were all unclear, it's "Not ready yet", with just those to retry.
 - Without a feel, the key never asks those extra tests or says "Not ready yet". That's the proved part of the rule that nothing changes if you never press "This string feels fine".
 - If he has just one of the 14 faults and your answers are right, any verdict is that fault or a tie that holds it.
-- Two faults that no test separates stay or go together, and a tie holds every suspect. Its retries are just the unclear tests that would narrow it. If there are none, no test separates it.
+- Two faults that no test separates stay or go together, and a tie holds every suspect. Its retries are just the unclear tests that would narrow it. If there are none, neither a test nor a feel separates it.
+- A feel counts as worth suggesting exactly when crossing off some string would clear some suspects and leave others. That a tie then says so is only tested.
 - A verdict that names faults counts as unconfirmed exactly when nothing has looked wrong. A test offered to confirm it would show every suspect, and one is offered whenever such a test is untried or was unclear.
 - After a repair, while nothing has looked wrong, a verdict names a fault only if every test that would show it was tried and was unclear.
 - While nothing has looked wrong, there's always a test to do or to retry, until "All clear" or "Ready to go on".

@@ -42,6 +42,8 @@ live prompt = match session.stage {
     heading: "It's one of these {number_words[faults.size]}",
     detail: if @retries.is_empty() {
       "No test can separate them. Run a finger down the string to feel which it is."
+    } else if verdict.is_worth_feeling(session.current) {
+      "Retry a test, or feel a string and cross it off on its card."
     } else {
       "Only a test where you couldn't tell would narrow it down."
     },

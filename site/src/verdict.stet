@@ -1,8 +1,8 @@
 // Where an inquiry has got to, and what could still be done about it.
 import ./choice { next_test, separates }
-import ./inquiry { Inquiry, fits }
+import ./inquiry { Answer, Inquiry, fits }
 import ./key { Test, sign_of, sound_sign }
-import ./rig { Fault }
+import ./rig { Fault, String }
 
 pub type Stage =
   | checking(Test)
@@ -201,6 +201,20 @@ pub fn worth_retrying(inquiry: Inquiry) -> List<Test> {
   unclear_tests(inquiry).filter(test => separates(test, inquiry.suspects()))
 }
 
+// Whether crossing off some string would clear some of the suspects, and leave others.
+pub fn is_worth_feeling(inquiry: Inquiry) -> Bool {
+  claim result == (any string: String {
+    (any fault in inquiry.suspects() { not fits(fault, :felt_fine(string)) })
+      and (any fault in inquiry.suspects() { fits(fault, :felt_fine(string)) })
+  })
+
+  suspects = inquiry.suspects()
+  String.all.any(
+    string => inquiry.can_feel(string)
+      and suspects.any(fault => not Answer.felt_fine(string).rules_out(fault))
+  )
+}
+
 fn has_seen_trouble(inquiry: Inquiry) -> Bool {
   claim result == not looks_sound(inquiry)
 
@@ -287,6 +301,20 @@ pub fn open_test(inquiry: Inquiry) -> Test? {
 pub proof fn a_tie_with_no_retry_is_final(inquiry: Inquiry, test: Test) {
   require stage_of(inquiry) is :tied(_) and worth_retrying(inquiry).is_empty()
   claim not separates(test, inquiry.suspects())
+}
+
+// No feel would narrow it either, so a tie that suggests a feel always has a retry to offer too.
+pub proof fn a_tie_with_no_retry_needs_no_feel(inquiry: Inquiry) {
+  require stage_of(inquiry) is :tied(_) and worth_retrying(inquiry).is_empty()
+  claim not is_worth_feeling(inquiry)
+
+  prove every test: Test { not separates(test, inquiry.suspects()) } by {
+    a_tie_with_no_retry_is_final(inquiry, test)
+  }
+
+  prove every a in inquiry.suspects() {
+    every b in inquiry.suspects() { a.strings == b.strings }
+  }
 }
 
 // The harm to avoid is restringing a sound king. Until he has the all clear, there's always a test
