@@ -7,7 +7,7 @@ Hang the king up, do the test that the drawing acts out, and press the picture t
 - **Take back** removes any answer, and says first how many suspects that will restore.
 - Press a **lamp** to see its fault, to find out which answer cleared it, or to say **This string feels fine**.
 - Left and right are always the king's own. **From behind** turns the drawings round, and the slider dims the panel. Both are remembered.
-- A finger sets the dimmer only by dragging its knob sideways. A swipe up or down from it never changes the brightness, even for a moment, and nor does a tap on its track. The mouse and the arrow keys set it as usual.
+- A finger sets the dimmer only by dragging its knob sideways. A swipe up or down from it never changes the brightness, even for a moment, and nor does a tap on its track. The way that a finger first goes decides which it is. The mouse and the arrow keys set it as usual.
 - The keys are 1 to 4 to answer, 0 if you can't tell, M to record the repair of a verdict's one fault, Backspace to take back, and S to start over. Every fresh press counts, however soon it comes, so the same keys give the same answers at any pace. A held key counts once.
 - Answers and repairs outlast a reload, but a new tab starts afresh. A tap or click that would change them within 350 ms of the last change is ignored, as a double tap.
 - It opens with no signal, once it has been opened with one. See "With no signal" for the limits.
@@ -61,7 +61,7 @@ These must always hold:
 - **Saying so.** The card of a slack or snapped fault has "This string feels fine", while either of that string's two faults is in play. It clears both, and closes the card. A crossed pair's card has no such button.
 - **It's an answer.** It's listed in its turn, as in "Left knee string: Feels fine", and a card names it as in "Cleared by feel, level hang". It can be taken back, by its button or Backspace. It outlasts a reload, ends Undo, and is put aside by a repair.
 - **It isn't a test.** The key never waits for it, and it doesn't count towards "Test 2". It can't answer a check, or pass or fail a repair. The key carries on from the faults that are left.
-- **A tie suggests it** when crossing off some string would clear some of its faults and leave others: "Retry a test, or feel a string and cross it off on its card." No other tie does.
+- **A tie suggests it** when crossing off some string would clear some of its faults and leave others: "Retry a test, or feel a string and cross it off on its card." No other tie says that.
 - **It counts towards neither "All clear" nor "Ready to go on",** since each takes a test for every fault. If every lamp is out and nothing has looked wrong, but only a feel has cleared some fault, the key asks the first untried test that would show such a fault. It says why: "A string that feels fine still has a test to pass." If those tests were all unclear, it says "Not ready yet", and offers to retry them. The lamps stay out meanwhile, and the drawing's caption never speaks of lit strings when there are none.
 
 These must always hold:
@@ -164,7 +164,7 @@ An answer is *right* if he really moves that way, and a feel is right if the str
 - They know tests, signs and verdicts by name. They say nothing about the words or pictures that the page shows for them.
 - They don't say which change each button makes, or that a press or a key is heard at all. So it's only tested that pressing a lamp changes no answer, and that Undo is offered and ends when it should.
 - Where several tests would meet a rule above, they don't say which is asked. That includes a repair's check.
-- They end where the answers and repairs are handed over to be saved. Only the dimmer and From behind save anything else, and it's only tested that they leave the answers alone.
+- They end where the answers and repairs are handed over to be saved. Apart from the browser's copy of the page, only the dimmer and From behind save anything else, and it's only tested that they leave the answers alone.
 - They trust your answers. One wrong answer or feel can clear the real fault, and a wrong answer to a test can end in "All clear".
 - They take him to have one fault at most. With two, a repair that didn't work can even be listed as "Passed".
 - Those about the page assume that it runs as Stet's experimental model of pages says.
@@ -193,7 +193,7 @@ Nothing checks other browsers, the browser's own bars, or how much light a real 
 
 ## Stet's parts
 
-It uses the starter's look, icons, notices, and the dialog, toasts and shortcuts widgets. It leaves out these:
+It uses the starter's look, icons, notices, site.Offline, and the dialog, toasts and shortcuts widgets. It leaves out these:
 
 - extra/data_table, since the lamps and the answers are short lists of buttons, with no columns to sort or search.
 - extra/zoomable, since the drawing has to be taken in whole, by someone with one hand free.
