@@ -61,3 +61,16 @@ test "4: after a repair, the nod is asked with the same reason" {
   press_each(tab, ["He nods"])
   expect prompt(tab)[0] == "Ready to go on"
 }
+
+test "Not ready yet outlasts M and a reload, and without the feel it's a tie" {
+  tab = start(with_no_repair)
+  press_each(tab, ["I can't tell"])
+  steps.press_keys(tab, ["m"])
+  tab.reload()
+  expect prompt(tab)[0] == "Not ready yet" and steps.tonight(tab) == []
+
+  press_each(tab, [steps.take_back_feel(:back)])
+  expect tab.texts(css("summary")) == ["Back string slack", "Back string snapped"]
+  expect tab.is_visible("Nothing has looked wrong yet. To be sure:")
+  expect tab.texts(css(".retries button")) == ["Retry nod"]
+}

@@ -120,6 +120,22 @@ test "a tie offers a feel as well as a retry, while a feel would narrow it" {
   expect steps.prompt(tab)[2] == steps.retry_only
 }
 
+test "a tie of just the crossed pairs keeps its warning and retries, and offers no feel" {
+  tab = open_tab("/")
+  press_each(tab, ["Nothing, he hangs true"])
+  for _ in 0..5 { press_each(tab, ["I can't tell"]) }
+  pairs: List<Text> = ["Hand strings crossed", "Knee strings crossed"]
+  expect tab.texts(css("summary"))[..2] == ["Back string slack", "Back string snapped"]
+  expect tab.texts(css("summary"))[2..] == pairs and tab.is_visible(warning)
+  expect tab.count(css(".retries button")) == 5 and tab.is_visible("Retry nod")
+  expect steps.prompt(tab)[2] == steps.retry_or_feel
+
+  press_each(tab, [steps.lamp(:back_slack), steps.feels_fine])
+  expect tab.texts(css("summary")) == pairs and tab.is_visible(warning)
+  expect tab.count(css(".retries button")) == 4 and not tab.is_visible("Retry nod")
+  expect steps.prompt(tab)[2] == steps.retry_only
+}
+
 // One way to reach each tie, whatever is wrong with him and whichever tests are unclear.
 fn ties() -> List<Inquiry> {
   var found = Map<List<Fault>, Inquiry>()

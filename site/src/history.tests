@@ -165,3 +165,45 @@ test "Undo brings back a feel, and the offer goes once there's a new one" {
   press_each(tab, ["Start over", lamp(:back_slack), steps.feels_fine])
   expect not tab.is_visible("Undo")
 }
+
+test "Undo is never offered if a quick key answers before it's due" {
+  tab = open_tab("/")
+  tab.set_frame_rate(1)
+  press_each(tab, ["One foot drags"])
+  always(
+    () => not tab.is_visible("Undo"),
+    () => {
+      tab.press("s")
+      wait(100ms)
+      tab.press("1")
+      wait(11s)
+    },
+  )
+
+  expect tab.texts(css(".said")) == ["Level hang: His head droops"]
+}
+
+test "a second S doesn't spoil the offer to undo the first" {
+  tab = open_tab("/")
+  press_each(tab, ["One foot drags", "Neither one"])
+  tab.press("s")
+  wait(500ms)
+  tab.press("s")
+  press_each(tab, ["Undo"])
+  expect tab.texts(css(".said")) == ["Level hang: One foot drags", "Left step: Neither one"]
+  expect prompt(tab)[1] == "Left knee string snapped"
+}
+
+test "taking back a wrong feel gets out of a dead end" {
+  tab = open_tab("/")
+  for card in [Fault.left_knee_slack, :right_knee_slack] {
+    press_each(tab, [lamp(card), steps.feels_fine])
+  }
+
+  press_each(tab, ["One foot drags"])
+  expect prompt(tab)[1] == "No single fault fits"
+  expect tab.texts(css(".said + button small")) == ["restores 2", "restores 2", "restores 10"]
+
+  press_each(tab, [steps.take_back_feel(:right_knee)])
+  expect tally(tab) == "2 of 14 in play" and prompt(tab)[0] == "Test 2 · Right step"
+}

@@ -157,3 +157,25 @@ test "8: with no repair, a sound king gets the warning and then the plain all cl
   press_each(tab, [left_high])
   expect prompt(tab)[0] == "All clear" and not tab.is_visible("Ready to go on")
 }
+
+test "a check that's open again with every lamp out isn't taken for a felt string's test" {
+  tab = start([lamp(:head_slack), mended(:head_slack)])
+  press_each(tab, ["He looks right up", hangs_true, "He nods", left_high, left_high])
+  expect prompt(tab)[0] == "Ready to go on"
+
+  press_each(tab, [take_back(:look_up)])
+  expect prompt(tab)[0] == check and tally(tab) == "0 of 14 in play"
+  expect tonight(tab) == ["Head string slack: Passed"] and not tab.screen().contains("feels fine")
+  expect tab.texts(css("figcaption")) == ["A sound king does this."]
+}
+
+test "a second fault that shows after a passed check is mended too, and both repairs pass" {
+  tab = restring_the_knee()
+  press_each(tab, [left_high, "One hand hangs low", "His left, only a little"])
+  expect prompt(tab)[1] == "Left hand string slack"
+
+  press_keys(tab, ["m"])
+  press_each(tab, [left_high, hangs_true, left_high, "He nods"])
+  expect prompt(tab)[0] == "Ready to go on"
+  expect tonight(tab) == ["Left knee string snapped: Passed", "Left hand string slack: Passed"]
+}

@@ -62,3 +62,14 @@ test "seen from behind, the close-ups of his head still show his face" {
   press_each(tab, ["From behind", "His head droops"])
   expect tab.count(css(".answer .face")) == 3 and tab.count(css("figure .face")) == 0
 }
+
+test "both switches outlast Start over, and are as they were left in a new tab" {
+  tab = open_tab("/")
+  press_each(tab, ["One foot drags", "From behind"])
+  tab.type("Brightness", "30")
+  press_each(tab, ["Start over"])
+
+  new_tab = open_tab("/")
+  expect steps.tally(new_tab) == "14 of 14 in play" and new_tab.value("Brightness") == "30"
+  expect new_tab.attribute("From behind", "aria-pressed") == "true"
+}
