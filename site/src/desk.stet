@@ -2,8 +2,10 @@
 import ./key
 import ./question { Question }
 import ./repair_note { RepairNote }
+import ./retry
 import ./rig { Fault }
 import ./session
+import ./tie
 import ./verdict
 
 // A tie of more faults than this has its repair notes folded away.
@@ -42,7 +44,7 @@ live prompt = match session.stage {
     heading: "It's one of these {number_words[faults.size]}",
     detail: if @retries.is_empty() {
       "No test can separate them. Run a finger down the string to feel which it is."
-    } else if verdict.is_worth_feeling(session.current) {
+    } else if tie.is_worth_feeling(session.current) {
       "Retry a test, or feel a string and cross it off on its card."
     } else {
       "Only a test where you couldn't tell would narrow it down."
@@ -65,7 +67,7 @@ live prompt = match session.stage {
   }
 }
 
-live retries = verdict.worth_retrying(session.current)
+live retries = retry.worth_retrying(session.current)
 
 // What to do before mending a fault that has never shown itself.
 live precaution: Text? = if not verdict.is_unconfirmed(session.current) {
@@ -104,7 +106,7 @@ pub view Desk() {
   if session.open_test is some(test) {
     <Question test={test}/>
   } else {
-    <Retries tests={verdict.confirming_retries(session.current)}/>
+    <Retries tests={retry.confirming_retries(session.current)}/>
   }
   match session.stage {
     :found(fault) => {

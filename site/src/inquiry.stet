@@ -116,6 +116,25 @@ pub fn Inquiry.has_answered(self, test: Test) -> Bool {
   @answers.any(answer => answer.topic() == :test(test))
 }
 
+pub spec fn was_unclear(test: Test, inquiry: Inquiry) -> Bool {
+  any answer in inquiry.answers {
+    answer is :observed(it) and it.test == test and it.seen is none
+  }
+}
+
+// Every answer is one that could be given about a king with nothing wrong.
+pub spec fn looks_sound(inquiry: Inquiry) -> Bool {
+  every answer in inquiry.answers {
+    if answer is :observed(it) { it.seen is none or it.seen == sound_sign(it.test) }
+  }
+}
+
+pub fn has_seen_trouble(inquiry: Inquiry) -> Bool {
+  claim result == not looks_sound(inquiry)
+
+  inquiry.answers.any(answer => answer is :observed(it) and it.looks_wrong())
+}
+
 pub fn Inquiry.is_in_play(self, fault: Fault) -> Bool {
   not @answers.any(answer => answer.rules_out(fault))
 }

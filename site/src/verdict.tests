@@ -1,4 +1,5 @@
 import ./inquiry { Observation }
+import ./retry { confirming_retries, worth_retrying }
 import ./rig { String }
 
 // The retries that the page has buttons for.
