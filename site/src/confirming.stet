@@ -13,7 +13,7 @@ pub fn would_confirm(test: Test, inquiry: Inquiry) -> Bool {
 }
 
 // The first untried test in which every suspect would show.
-pub fn revealing_test(inquiry: Inquiry) -> Test? {
+pub fn next_confirming_test(inquiry: Inquiry) -> Test? {
   claim if result is some(test) {
     not inquiry.has_answered(test) and shows_every_suspect(test, inquiry)
   } else {

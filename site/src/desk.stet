@@ -29,7 +29,7 @@ live prompt = match session.stage {
     heading: key.instruction(test),
     detail: key.question(test),
   }
-  :asking(test) => Prompt {
+  :asking(test, _) => Prompt {
     legend: "Test {@tests_done + 1} · {test.title}",
     heading: key.instruction(test),
     detail: key.question(test),
@@ -91,8 +91,8 @@ pub view Desk() {
     <div class="prompt">
       <p class="legend">{@prompt.legend}</p>
       <h2>{@prompt.heading}</h2>
-      <p class="detail" class.asks={session.stage is :checking(_) | :asking(_)}>{@prompt.detail}</p>
-      if session.stage is :asking(_) and session.suspects.is_empty() {
+      <p class="detail" class.asks={session.stage is :checking(_) | :asking(_, _)}>{@prompt.detail}</p>
+      if session.stage is :asking(_, :owed) {
         <p class="reason">"A string that feels fine still has a test to pass."</p>
       }
     </div>
@@ -115,7 +115,7 @@ pub view Desk() {
     }
     :tied(faults) => <Tie faults={faults}/>
     :not_ready(retries) => <Retries tests={retries}/>
-    :checking(_) | :asking(_) | :all_clear | :ready | :no_fit => {}
+    :checking(_) | :asking(_, _) | :all_clear | :ready | :no_fit => {}
   }
   if session.stage is :found(_) | :tied(_) {
     <p>"The key finds one fault at a time. Record the repair, in case he has another."</p>

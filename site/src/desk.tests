@@ -143,7 +143,7 @@ fn ties() -> List<Inquiry> {
     // Each bit says whether one test is unclear.
     for unclear in 0..(1 << key.Test.all.size) {
       var inquiry = Inquiry()
-      while verdict.stage_of(inquiry) is :asking(test) {
+      while verdict.stage_of(inquiry) is :asking(test, _) {
         is_clear = (unclear >> Int(test)) % 2 == 0
         seen = if is_clear { key.sign_of(test, real) } else { none }
         inquiry.give(Observation { test, seen })

@@ -1,12 +1,12 @@
 // The tests where the puppeteer couldn't tell, and that the page offers again.
 import ./choice { next_test, separates }
-import ./confirming { revealing_test, shows_every_suspect, would_confirm }
+import ./confirming { next_confirming_test, shows_every_suspect, would_confirm }
 import ./inquiry { Inquiry, looks_sound, was_unclear }
 import ./key { Test }
 import ./owed { is_owed, next_owed_test }
 import ./repair_check { due_check }
 import ./rig { Fault }
-import ./verdict { confirming_test, is_unconfirmed, open_test, stage_of }
+import ./verdict { is_unconfirmed, open_test, stage_of }
 
 fn unclear_tests(inquiry: Inquiry) -> List<Test> {
   claim every test: Test { result.has(test) == was_unclear(test, inquiry) }
@@ -91,14 +91,14 @@ pub proof fn a_retry_brings_its_own_test(inquiry: Inquiry, test: Test) {
     prove due_check(after) == test
   } else if worth_retrying(inquiry).has(test) {
     prove next_test(after) == test
-    prove stage_of(after) is :asking(_)
+    prove stage_of(after) is :asking(_, _)
   } else {
     prove looks_sound(after)
     prove next_test(after) is none
-    prove confirming_test(inquiry) is none
+    prove next_confirming_test(inquiry) is none
     prove shows_every_suspect(test, after)
-    prove revealing_test(after) == test
-    prove is_unconfirmed(after) or stage_of(after) is :asking(_)
+    prove next_confirming_test(after) == test
+    prove is_unconfirmed(after) or stage_of(after) is :asking(_, _)
   }
 }
 
@@ -128,7 +128,7 @@ pub proof fn an_owed_retry_brings_its_own_test(inquiry: Inquiry, test: Test) {
     prove due_check(after) == test
   } else {
     prove next_owed_test(after) == test
-    prove stage_of(after) is :asking(_)
+    prove stage_of(after) is :asking(_, _)
   }
 }
 

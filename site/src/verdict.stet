@@ -1,15 +1,19 @@
 // Where an inquiry has got to: the test that's open, or the verdict.
 import ./choice { next_test, separates }
-import ./confirming { revealing_test, shows_every_suspect }
+import ./confirming { next_confirming_test }
 import ./inquiry { Inquiry, fits, has_seen_trouble, looks_sound, was_unclear }
 import ./key { Test, sign_of, sound_sign }
 import ./owed { is_owed, next_owed_test, owed_tests }
 import ./repair_check { due_check }
 import ./rig { Fault }
 
+// Why a test is asked. It splits the suspects, or would show any of them when nothing has looked
+// wrong, or would show a fault that only a feel has cleared.
+pub type Purpose = narrowing | confirming | owed
+
 pub type Stage =
   | checking(Test)
-  | asking(Test)
+  | asking(Test, Purpose)
   | found(Fault)
   | tied(List<Fault>)
   | all_clear
@@ -27,22 +31,28 @@ pub fn stage_of(inquiry: Inquiry) -> Stage {
   claim (result is :no_fit) == (is_cleared and not looks_sound(inquiry))
 
   // If only a feel has cleared some fault, its tests are asked, and then offered for a retry.
-  spec seems_ready = is_cleared and looks_sound(inquiry)
-  spec is_owing = seems_ready and (any test: Test { is_owed(test, inquiry) })
-  claim (result is :all_clear) == (seems_ready and not is_owing and not is_mended)
-  claim (result is :ready) == (seems_ready and not is_owing and is_mended)
+  spec seems_faultless = is_cleared and looks_sound(inquiry)
+  spec is_owing = seems_faultless and (any test: Test { is_owed(test, inquiry) })
+  claim (result is :all_clear) == (seems_faultless and not is_owing and not is_mended)
+  claim (result is :ready) == (seems_faultless and not is_owing and is_mended)
   claim (result is :not_ready(_)) == (is_owing and next_owed_test(inquiry) is none)
   claim if result is :not_ready(retries) { retries == owed_tests(inquiry) }
 
   // After a repair, a confirming test is asked as an ordinary one.
-  spec is_confirming = is_mended and looks_sound(inquiry) and revealing_test(inquiry) is not none
+  spec is_confirming =
+    is_mended and looks_sound(inquiry) and next_confirming_test(inquiry) is not none
   claim (result is :found(_)) == (is_checked and inquiry.suspects().size == 1 and not is_confirming)
   claim if result is :found(fault) { inquiry.suspects() == [fault] }
 
-  claim if result is :asking(test) {
-    next_test(inquiry) == test
-      or (next_test(inquiry) is none and is_confirming and revealing_test(inquiry) == test)
-      or (is_owing and next_owed_test(inquiry) == test)
+  claim if result is :asking(test, purpose) {
+    match purpose {
+      :narrowing => not is_cleared and next_test(inquiry) == test
+      :confirming => not is_cleared
+        and next_test(inquiry) is none
+        and is_confirming
+        and next_confirming_test(inquiry) == test
+      :owed => is_owing and next_owed_test(inquiry) == test
+    }
   }
 
   // A tie has every suspect in it, and no test that's left could separate them.
@@ -56,16 +66,19 @@ pub fn stage_of(inquiry: Inquiry) -> Stage {
   suspects = inquiry.suspects()
   if suspects.is_empty() {
     if has_seen_trouble(inquiry) { return :no_fit }
-    if next_owed_test(inquiry) is some(test) { return :asking(test) }
+    if next_owed_test(inquiry) is some(test) { return :asking(test, :owed) }
     retries = owed_tests(inquiry)
     prove retries.is_empty() or retries.has(retries[0])
     if not retries.is_empty() { return :not_ready(retries) }
     return if inquiry.repairs.is_empty() { :all_clear } else { :ready }
   }
 
-  if next_test(inquiry) is some(test) { return :asking(test) }
+  if next_test(inquiry) is some(test) { return :asking(test, :narrowing) }
   seems_mended = not inquiry.repairs.is_empty() and not has_seen_trouble(inquiry)
-  if seems_mended and revealing_test(inquiry) is some(test) { return :asking(test) }
+  if seems_mended and next_confirming_test(inquiry) is some(test) {
+    return :asking(test, :confirming)
+  }
+
   if suspects is [fault] { :found(fault) } else { :tied(suspects) }
 }
 
@@ -77,40 +90,19 @@ pub fn is_unconfirmed(inquiry: Inquiry) -> Bool {
   stage_of(inquiry) is :found(_) | :tied(_) and not has_seen_trouble(inquiry)
 }
 
-// An untried test in which the unconfirmed suspects would show.
-pub fn confirming_test(inquiry: Inquiry) -> Test? {
-  claim if result is some(test) {
-    is_unconfirmed(inquiry)
-      and not inquiry.has_answered(test)
-      and shows_every_suspect(test, inquiry)
-  }
-
-  claim if result is none and is_unconfirmed(inquiry) {
-    every test: Test {
-      inquiry.has_answered(test) or not shows_every_suspect(test, inquiry)
-    }
-  }
-
-  if not is_unconfirmed(inquiry) { return none }
-  revealing_test(inquiry)
-}
-
-// The test that can be answered now.
+// The test that can be answered now. A confirming one can be open beneath a verdict.
 pub fn open_test(inquiry: Inquiry) -> Test? {
   claim if result is some(test) { not inquiry.has_answered(test) }
   claim result == match stage_of(inquiry) {
     :checking(_) => due_check(inquiry)
-    :asking(_) => if inquiry.suspects().is_empty() {
-      next_owed_test(inquiry)
-    } else if next_test(inquiry) is none {
-      revealing_test(inquiry)
-    } else {
-      next_test(inquiry)
-    }
-    else => confirming_test(inquiry)
+    :asking(_, :narrowing) => next_test(inquiry)
+    :asking(_, :confirming) => next_confirming_test(inquiry)
+    :asking(_, :owed) => next_owed_test(inquiry)
+    else => if is_unconfirmed(inquiry) { next_confirming_test(inquiry) } else { none }
   }
 
-  if stage_of(inquiry) is :checking(test) | :asking(test) { test } else { confirming_test(inquiry) }
+  if stage_of(inquiry) is :checking(test) | :asking(test, _) { return test }
+  if is_unconfirmed(inquiry) { next_confirming_test(inquiry) } else { none }
 }
 
 spec fn has_passed(fault: Fault, inquiry: Inquiry) -> Bool {
@@ -132,7 +124,7 @@ pub proof fn the_all_clear_is_earned(inquiry: Inquiry, fault: Fault) {
 pub proof fn right_answers_get_the_right_verdict(inquiry: Inquiry, real: Fault) {
   require every answer in inquiry.answers { fits(real, answer) }
   claim match stage_of(inquiry) {
-    :checking(_) | :asking(_) => true
+    :checking(_) | :asking(_, _) => true
     :found(fault) => fault == real
     :tied(faults) => faults.has(real)
     :all_clear | :ready | :not_ready(_) | :no_fit => false
