@@ -42,7 +42,7 @@ live prompt = match session.stage {
   :tied(faults) => Prompt {
     legend: "Too close to call",
     heading: "It's one of these {number_words[faults.size]}",
-    detail: if @retries.is_empty() {
+    detail: if @retries.narrowing.is_empty() {
       "No test can separate them. Run a finger down the string to feel which it is."
     } else if tie.is_worth_feeling(session.current) {
       "Retry a test, or feel a string and cross it off on its card."
@@ -55,7 +55,7 @@ live prompt = match session.stage {
     heading: "His strings seem sound",
     detail: "Every fault is cleared. If he still moves badly, look for a stiff joint or a caught costume.",
   }
-  :not_ready(_) => Prompt {
+  :not_ready => Prompt {
     legend: "Not ready yet",
     heading: "He still has a test to pass",
     detail: "Even a string that feels fine has to pass a test. Retry one where you couldn't tell.",
@@ -67,7 +67,7 @@ live prompt = match session.stage {
   }
 }
 
-live retries = retry.worth_retrying(session.current)
+live retries = retry.retries_of(session.current)
 
 // What to do before mending a fault that has never shown itself.
 live precaution: Text? = if not verdict.is_unconfirmed(session.current) {
@@ -103,19 +103,17 @@ pub view Desk() {
       </div>
     }
   </div>
-  if session.open_test is some(test) {
-    <Question test={test}/>
-  } else {
-    <Retries tests={retry.confirming_retries(session.current)}/>
-  }
+  if session.open_test is some(test) { <Question test={test}/> }
+  <RetryRow tests={@retries.confirming}/>
+  <RetryRow tests={@retries.narrowing}/>
+  <RetryRow tests={@retries.owed}/>
   match session.stage {
     :found(fault) => {
       if @precaution is not none { <h3 class="legend">"If that shows the fault:"</h3> }
       <RepairNote fault={fault} has_key={true}/>
     }
     :tied(faults) => <Tie faults={faults}/>
-    :not_ready(retries) => <Retries tests={retries}/>
-    :checking(_) | :asking(_, _) | :all_clear | :ready | :no_fit => {}
+    :checking(_) | :asking(_, _) | :all_clear | :ready | :not_ready | :no_fit => {}
   }
   if session.stage is :found(_) | :tied(_) {
     <p>"The key finds one fault at a time. Record the repair, in case he has another."</p>
@@ -123,7 +121,6 @@ pub view Desk() {
 }
 
 view Tie(faults: [Fault]) {
-  <Retries tests={@retries}/>
   <div class="tie">
     for fault in faults {
       <details open={faults.size <= most_open_notes}>
@@ -134,7 +131,7 @@ view Tie(faults: [Fault]) {
   </div>
 }
 
-view Retries(tests: [key.Test]) {
+view RetryRow(tests: [key.Test]) {
   if not tests.is_empty() {
     <div class="retries">
       for test in tests {

@@ -2,7 +2,7 @@
 import ./choice { separates }
 import ./inquiry { Answer, Inquiry, fits }
 import ./key { Test, sign_of }
-import ./retry { worth_retrying }
+import ./retry { retries_of }
 import ./rig { Fault, String }
 import ./verdict { stage_of }
 
@@ -28,13 +28,13 @@ pub proof fn look_alikes_stay_together(inquiry: Inquiry, a: Fault, b: Fault) {
 
 // A tie with nothing to retry says "No test can separate them", and that's true of all nine.
 pub proof fn a_tie_with_no_retry_is_final(inquiry: Inquiry, test: Test) {
-  require stage_of(inquiry) is :tied(_) and worth_retrying(inquiry).is_empty()
+  require stage_of(inquiry) is :tied(_) and retries_of(inquiry).narrowing.is_empty()
   claim not separates(test, inquiry.suspects())
 }
 
 // No feel would narrow it either, so a tie that suggests a feel always has a retry to offer too.
 pub proof fn a_tie_with_no_retry_needs_no_feel(inquiry: Inquiry) {
-  require stage_of(inquiry) is :tied(_) and worth_retrying(inquiry).is_empty()
+  require stage_of(inquiry) is :tied(_) and retries_of(inquiry).narrowing.is_empty()
   claim not is_worth_feeling(inquiry)
 
   prove every test: Test { not separates(test, inquiry.suspects()) } by {

@@ -18,7 +18,7 @@ pub type Stage =
   | tied(List<Fault>)
   | all_clear
   | ready
-  | not_ready(retries: List<Test>)
+  | not_ready
   | no_fit
 
 pub fn stage_of(inquiry: Inquiry) -> Stage {
@@ -35,8 +35,7 @@ pub fn stage_of(inquiry: Inquiry) -> Stage {
   spec is_owing = seems_faultless and (any test: Test { is_owed(test, inquiry) })
   claim (result is :all_clear) == (seems_faultless and not is_owing and not is_mended)
   claim (result is :ready) == (seems_faultless and not is_owing and is_mended)
-  claim (result is :not_ready(_)) == (is_owing and next_owed_test(inquiry) is none)
-  claim if result is :not_ready(retries) { retries == owed_tests(inquiry) }
+  claim (result is :not_ready) == (is_owing and next_owed_test(inquiry) is none)
 
   // After a repair, a confirming test is asked as an ordinary one.
   spec is_confirming =
@@ -67,9 +66,9 @@ pub fn stage_of(inquiry: Inquiry) -> Stage {
   if suspects.is_empty() {
     if has_seen_trouble(inquiry) { return :no_fit }
     if next_owed_test(inquiry) is some(test) { return :asking(test, :owed) }
-    retries = owed_tests(inquiry)
-    prove retries.is_empty() or retries.has(retries[0])
-    if not retries.is_empty() { return :not_ready(retries) }
+    owed = owed_tests(inquiry)
+    prove owed.is_empty() or owed.has(owed[0])
+    if not owed.is_empty() { return :not_ready }
     return if inquiry.repairs.is_empty() { :all_clear } else { :ready }
   }
 
@@ -127,7 +126,7 @@ pub proof fn right_answers_get_the_right_verdict(inquiry: Inquiry, real: Fault) 
     :checking(_) | :asking(_, _) => true
     :found(fault) => fault == real
     :tied(faults) => faults.has(real)
-    :all_clear | :ready | :not_ready(_) | :no_fit => false
+    :all_clear | :ready | :not_ready | :no_fit => false
   }
 }
 

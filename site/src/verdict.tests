@@ -1,16 +1,6 @@
 import ./inquiry { Observation }
-import ./retry { confirming_retries, worth_retrying }
+import ./retry { retries_of }
 import ./rig { String }
-
-// The retries that the page has buttons for.
-fn retries(inquiry: Inquiry) -> List<Test> {
-  if stage_of(inquiry) is :not_ready(tests) { return tests }
-  if open_test(inquiry) is none {
-    worth_retrying(inquiry) + confirming_retries(inquiry)
-  } else {
-    []
-  }
-}
 
 // `real` is none for a sound king.
 fn truth(test: Test, real: Fault?) -> key.Sign {
@@ -31,7 +21,7 @@ fn see_through(edit inquiry: Inquiry, real: Fault?, unclear: Int) {
     inquiry.give(Observation { test, seen: if is_clear { truth(test, real) } else { none } })
   }
 
-  while retries(inquiry).last() is some(test) {
+  while retries_of(inquiry).all().last() is some(test) {
     inquiry.take_back(:test(test))
     expect open_test(inquiry) == test
     inquiry.give(Observation { test, seen: truth(test, real) })
