@@ -1,24 +1,16 @@
 // The owner's cases of a string that feels fine, and still has a test to pass.
-import test_tabs { BrowserTab, css, open_tab }
-import ./steps { feels_fine, lamp, mended, press_each, prompt, tally }
+import test_tabs { BrowserTab, css }
+import ./steps {
+  feels_fine, hangs_true, lamp, left_high, mended, owe_the_nod, press_each, prompt, start, tally,
+  warning,
+}
 
 with test_tabs
-
-const hangs_true = "Nothing, he hangs true"
-const left_high = "His left, all the way"
-const with_no_repair: [Str] = [hangs_true, lamp(:back_slack), feels_fine, left_high, left_high]
 
 const after_a_repair: [Str] = [
   lamp(:left_knee_snapped), mended(:left_knee_snapped), left_high, hangs_true, left_high,
   lamp(:back_snapped), feels_fine,
 ]
-
-fn start(presses: [Str]) -> BrowserTab {
-  tab = open_tab("/")
-  tab.set_frame_rate(1)
-  press_each(tab, presses)
-  tab
-}
 
 fn expect_the_nod_and_its_reason(tab: BrowserTab) {
   expect tally(tab) == "0 of 14 in play"
@@ -28,14 +20,14 @@ fn expect_the_nod_and_its_reason(tab: BrowserTab) {
 }
 
 test "1: a back string that feels fine has to pass the nod before the all clear" {
-  tab = start(with_no_repair)
+  tab = start(owe_the_nod)
   expect_the_nod_and_its_reason(tab)
   press_each(tab, ["He nods"])
   expect prompt(tab)[0] == "All clear"
 }
 
 test "2: if he fails the nod, taking back the feel finds the back string" {
-  tab = start(with_no_repair)
+  tab = start(owe_the_nod)
   press_each(tab, ["He sinks, with no nod"])
   expect prompt(tab)[1] == "No single fault fits"
   press_each(tab, ["Take back back string, restores 2"])
@@ -43,7 +35,7 @@ test "2: if he fails the nod, taking back the feel finds the back string" {
 }
 
 test "3: if the nod is unclear, he's not ready until it's retried" {
-  tab = start(with_no_repair)
+  tab = start(owe_the_nod)
   press_each(tab, ["I can't tell"])
   expect prompt(tab) == [
     "Not ready yet",
@@ -63,7 +55,7 @@ test "4: after a repair, the nod is asked with the same reason" {
 }
 
 test "Not ready yet outlasts M and a reload, and without the feel it's a tie" {
-  tab = start(with_no_repair)
+  tab = start(owe_the_nod)
   press_each(tab, ["I can't tell"])
   steps.press_keys(tab, ["m"])
   tab.reload()
@@ -71,6 +63,6 @@ test "Not ready yet outlasts M and a reload, and without the feel it's a tie" {
 
   press_each(tab, [steps.take_back_feel(:back)])
   expect tab.texts(css("summary")) == ["Back string slack", "Back string snapped"]
-  expect tab.is_visible("Nothing has looked wrong yet. To be sure:")
+  expect tab.is_visible(warning)
   expect tab.texts(css(".retries button")) == ["Retry nod"]
 }

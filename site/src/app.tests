@@ -2,7 +2,9 @@ import test_tabs { BrowserTab, css, open_tab, wait }
 import ./key
 import ./rig { Fault }
 import ./session
-import ./steps { lamp, lit_lamps, mended, press_each, prompt, tally }
+import ./steps {
+  lamp, lit_lamps, load, mended, open_still, press_each, prompt, restring_the_knee, tally,
+}
 
 with test_tabs
 
@@ -50,14 +52,12 @@ test "the answers outlast a reload, but a new tab starts afresh" {
 
 test "saved answers that can't be trusted are dropped" {
   tab = open_tab("/")
-  tab.store(:session, "inquiry", `{"answers":[{"test":"hang","seen":"hand_low"}]}`)
-  tab.reload()
+  load(tab, `{"answers":[{"test":"hang","seen":"hand_low"}]}`)
   expect tally(tab) == "4 of 14 in play"
 
   answered_twice = `{"answers":[{"test":"hang","seen":"hand_low"},{"test":"hang","seen":null}]}`
   not_on_offer = `{"answers":[{"test":"hang","seen":"nods"}]}`
-  tab.store(:session, "inquiry", each("nonsense", answered_twice, not_on_offer))
-  tab.reload()
+  load(tab, each("nonsense", answered_twice, not_on_offer))
   expect tally(tab) == "14 of 14 in play" and tab.count(css(".said")) == 0
 }
 
@@ -68,8 +68,7 @@ test "answers and repairs that were saved before there were feels still open" {
     \{"test":"left_step"},\{"test":"right_step","seen":"neither"}]}]}
     """
   tab = open_tab("/")
-  tab.store(:session, "inquiry", saved)
-  tab.reload()
+  load(tab, saved)
   expect tab.texts(css(".said")) == ["Right step: His right, all the way"]
   expect steps.tonight(tab) == ["Right knee string snapped: Passed"]
 
@@ -146,9 +145,7 @@ fn expect_test_to_fit(tab: BrowserTab, width: Int, height: Int) {
 test "on any phone on its side, each test fits without scrolling, beside readable sides" {
   set_time_limit(120s)
   (width, height) = each((800, 390), (667, 375), (740, 360), (932, 430))
-  tab = open_tab("/")
-  tab.resize(width, height)
-  tab.set_reduced_motion(true)
+  tab = open_still(width, height)
 
   // Someone who can never tell is asked every test.
   for _ in key.Test.all {
@@ -160,10 +157,8 @@ test "on any phone on its side, each test fits without scrolling, beside readabl
 test "on a phone held either way, recording a repair from far down the page shows all of its check" {
   set_time_limit(120s)
   (width, height) = each((320, 700), (390, 700), (800, 390), (667, 375), (740, 360), (932, 430))
-  tab = open_tab("/")
-  tab.resize(width, height)
-  tab.set_reduced_motion(true)
-  press_each(tab, ["One foot drags", "Neither one", mended(:left_knee_snapped)])
+  tab = open_still(width, height)
+  press_each(tab, restring_the_knee)
   expect_test_to_fit(tab, width, height)
 
   // These have all six checks among them, and the first has the one that's open already.
@@ -184,9 +179,7 @@ test "on a phone held either way, recording a repair from far down the page show
 test "on a phone held either way, a felt string's test fits with its reason" {
   set_time_limit(120s)
   (width, height) = each((320, 700), (390, 700), (800, 390), (667, 375), (740, 360), (932, 430))
-  tab = open_tab("/")
-  tab.resize(width, height)
-  tab.set_reduced_motion(true)
+  tab = open_still(width, height)
   for string in rig.String.all {
     card = Fault.all.first_where(fault => fault.strings == [string]) else panic("it can go slack")
     press_each(tab, [lamp(card), steps.feels_fine])

@@ -91,7 +91,9 @@ pub view Desk() {
     <div class="prompt">
       <p class="legend">{@prompt.legend}</p>
       <h2>{@prompt.heading}</h2>
-      <p class="detail" class.asks={session.stage is :checking(_) | :asking(_, _)}>{@prompt.detail}</p>
+      <p class="detail" class.asks={session.stage is :checking(_) | :asking(_, _)}>
+        {@prompt.detail}
+      </p>
       if session.stage is :asking(_, :owed) {
         <p class="reason">"A string that feels fine still has a test to pass."</p>
       }

@@ -3,7 +3,7 @@ import test_tabs { css, open_tab }
 import ./inquiry { Observation, Inquiry }
 import ./request
 import ./rig
-import ./steps { lit_lamps, mended, press_each }
+import ./steps { all_looks_well, lit_lamps, load, mended, open_still, press_each, start, warning }
 
 with test_tabs
 
@@ -158,11 +158,9 @@ fn ties() -> List<Inquiry> {
 
 test "every tie names just the things that would narrow it" {
   set_time_limit(120s)
-  tab = open_tab("/")
-  tab.set_frame_rate(1)
+  tab = start([])
   for tie in ties() {
-    tab.store(:session, "inquiry", json.encode(tie))
-    tab.reload()
+    load(tab, json.encode(tie))
     left = rig.String.all.map(string => request.outcome(tie, :feel(string)).suspects().size)
     expect steps.prompt(tab)[2]
       == if left.any(size => 0 < size < tie.suspects().size) {
@@ -197,8 +195,6 @@ test "each of the nine tests is asked in its own words, with its own answers" {
   }
 }
 
-const all_looks_well: [Str] = ["Nothing, he hangs true", "He nods", "His left, all the way"]
-
 test "a fault that's found by elimination can be confirmed" {
   tab = open_tab("/")
   press_each(tab, all_looks_well)
@@ -230,8 +226,6 @@ test "a king with nothing wrong gets the all clear" {
   press_each(tab, ["His left, all the way"])
   expect steps.prompt(tab)[1] == "His strings seem sound"
 }
-
-const warning = "Nothing has looked wrong yet. To be sure:"
 
 test "not being able to confirm a fault keeps the warning, and offers the tests again" {
   tab = open_tab("/")
@@ -272,9 +266,7 @@ test "a check takes the place of an open confirming test, for a tie as for a sin
     ("I can't tell/His left, all the way/His left, all the way", "Retry nod"),
     ("He nods/His left, all the way/I can't tell/I can't tell", "Retry left wave"),
   )
-  tab = open_tab("/")
-  tab.set_frame_rate(1)
-  press_each(tab, ["Nothing, he hangs true"])
+  tab = start(["Nothing, he hangs true"])
   press_each(tab, answers.split('/').list())
   press_each(tab, [retry])
   expect tab.is_visible(warning) and not tab.is_visible("Before he goes back on")
@@ -335,12 +327,9 @@ fn false_alarms() -> List<Inquiry> {
 
 test "nobody is told how to mend a sound king before they've seen or heard the warning" {
   set_time_limit(120s)
-  tab = open_tab("/")
-  tab.resize(320, 480)
-  tab.set_reduced_motion(true)
+  tab = open_still(320, 480)
   for inquiry in false_alarms() {
-    tab.store(:session, "inquiry", json.encode(inquiry))
-    tab.reload()
+    load(tab, json.encode(inquiry))
     box = tab.bounding_box(css("h3", text: warning))
     expect 0.0 <= box.y and box.y + box.height <= 480.0
     expect box.y < tab.bounding_box(css(".desk > .repair, .tie")).y
@@ -361,9 +350,7 @@ test "just the verdicts that name a fault or a tie say to record the repair, and
     ("One foot drags/His right, all the way", "No match", 0),
     ("One foot drags", "Test 2 · Left step", 0),
   )
-  tab = open_tab("/")
-  tab.set_frame_rate(1)
-  press_each(tab, answers.split('/').list())
+  tab = start(answers.split('/').list())
   expect steps.prompt(tab)[0] == legend and steps.second_fault_warnings(tab) == times
 }
 

@@ -1,5 +1,5 @@
 import test_tabs { css, open_tab, wait }
-import ./steps { feels_fine, lamp, press_each }
+import ./steps { feels_fine, lamp, press_each, start }
 
 with test_tabs
 
@@ -44,9 +44,7 @@ test "a double click that closes a card doesn't press the answer beneath it" {
 
 test "each card but a crossed pair's crosses off its own string, and closes" {
   fault = each(Fault.all)
-  tab = open_tab("/")
-  tab.set_frame_rate(1)
-  press_each(tab, [lamp(fault)])
+  tab = start([lamp(fault)])
   expect tab.is_visible(feels_fine) == (fault.trouble != :crossed)
   if fault.trouble == :crossed { return }
 

@@ -1,22 +1,12 @@
 // The owner's cases of crossing off a string. The seventh is slow/light_leaks.sh.
-import test_tabs { BrowserTab, css, open_tab }
+import test_tabs { BrowserTab, css }
 import ./rig { Fault }
 import ./steps {
-  feels_fine, lamp, lit_lamps, mended, press_each, press_keys, prompt, take_back_feel, tally,
+  cannot_tell, feels_fine, hangs_true, lamp, left_high, lit_lamps, mended, press_each, press_keys,
+  prompt, restring_the_knee, start, take_back_feel, tally,
 }
 
 with test_tabs
-
-const hangs_true = "Nothing, he hangs true"
-const left_high = "His left, all the way"
-const unclear = "I can't tell"
-
-fn start(presses: [Str]) -> BrowserTab {
-  tab = open_tab("/")
-  tab.set_frame_rate(1)
-  press_each(tab, presses)
-  tab
-}
 
 fn restores(tab: BrowserTab) -> List<Text> { tab.texts(css(".said + button small")) }
 
@@ -31,7 +21,7 @@ test "1: the key carries on from the faults that a feel leaves" {
 }
 
 test "2: a feel narrows a tie and its retries, outlasts a reload, and goes with Backspace" {
-  tab = start(["One foot drags", unclear, unclear, unclear])
+  tab = start(["One foot drags", cannot_tell, cannot_tell, cannot_tell])
   expect tab.count(css("summary")) == 4 and tab.count(css(".retries button")) == 3
   tie_of_four = (tab.screen(), tab.stored(:session, "inquiry"))
 
@@ -103,26 +93,33 @@ test "6: a repair puts a feel aside, and a feel after it leaves the check open" 
 // The rest aren't the owner's. They're about a feel that helps to put out every lamp.
 
 test "with no repair, a feel doesn't stand in for an unclear test" {
-  tab = start([hangs_true, unclear, left_high, left_high, lamp(:back_slack), feels_fine])
+  tab = start([hangs_true, cannot_tell, left_high, left_high, lamp(:back_slack), feels_fine])
   expect prompt(tab)[0] == "Not ready yet" and tab.texts(css(".retries button")) == ["Retry nod"]
 }
 
 test "after a repair, a string that feels fine is still tested before he's ready" {
-  tab = start(["One foot drags", "Neither one", mended(:left_knee_snapped), left_high])
-  press_each(tab, [lamp(:back_slack), feels_fine, hangs_true, left_high])
+  tab = start(restring_the_knee)
+  press_each(tab, [left_high, lamp(:back_slack), feels_fine, hangs_true, left_high])
   expect tally(tab) == "0 of 14 in play" and prompt(tab)[0] == "Test 4 · Nod"
 
   (seen, legend) = each(
     ("He nods", "Ready to go on"),
     ("He sinks, with no nod", "No match"),
-    (unclear, "Not ready yet"),
+    (cannot_tell, "Not ready yet"),
   )
   press_each(tab, [seen])
   expect prompt(tab)[0] == legend
 }
 
 test "a feel doesn't stand in for an unclear check, which is offered again" {
-  tab = start([lamp(:back_slack), mended(:back_slack), unclear, hangs_true, left_high, left_high])
+  tab = start([
+    lamp(:back_slack),
+    mended(:back_slack),
+    cannot_tell,
+    hangs_true,
+    left_high,
+    left_high,
+  ])
   press_each(tab, [lamp(:back_slack), feels_fine])
   expect prompt(tab)[..2] == ["Not ready yet", "He still has a test to pass"]
   expect steps.tonight(tab) == ["Back string slack: Not checked"]

@@ -2,7 +2,7 @@ import test_tabs { BrowserTab, css, open_tab, wait }
 import ./point { Point }
 import ./pose { Pose }
 import ./rig { String }
-import ./steps { number_at, press_each, take_back }
+import ./steps { all_looks_well, number_at, press_each, take_back }
 import ./threads
 
 with test_tabs
@@ -74,7 +74,7 @@ test "a snapped string is drawn in two pieces, and a slack one in a curve" {
 
 test "crossed strings run from the wrong ends of their bar" {
   tab = open_tab("/")
-  press_each(tab, ["Nothing, he hangs true", "He nods", "His left, all the way"])
+  press_each(tab, all_looks_well)
   press_each(tab, ["His right, all the way"])
   wait(5s)
   expect path_of(tab, :left_hand) == "M-146.0 98.0L126.0 392.0"

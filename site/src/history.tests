@@ -1,7 +1,8 @@
 import test_tabs { css, open_tab, wait }
 import ./rig { Fault }
 import ./steps {
-  lamp, lit_lamps, mended, press_each, prompt, take_back, take_back_repair, tally, tonight,
+  lamp, lit_lamps, load, mended, press_each, prompt, start, take_back, take_back_repair, tally,
+  tonight,
 }
 
 with test_tabs
@@ -148,8 +149,7 @@ test "recording a repair and taking it back changes nothing, even across a reloa
 test "a feel is listed in its turn, isn't counted as a test, and can be taken back" {
   answers = `[{"felt_fine":"right_hand"},{"observed":{"test":"hang"}},{"felt_fine":"back"}]`
   tab = open_tab("/")
-  tab.store(:session, "inquiry", "\{\"stet_version\":2,\"answers\":{answers}}")
-  tab.reload()
+  load(tab, "\{\"stet_version\":2,\"answers\":{answers}}")
   expect tab.texts(css(".said"))
     == ["Right hand string: Feels fine", "Level hang: Couldn't tell", "Back string: Feels fine"]
   expect tally(tab) == "10 of 14 in play" and prompt(tab)[0].starts_with("Test 2 ")
@@ -167,9 +167,7 @@ test "Undo brings back a feel, and the offer goes once there's a new one" {
 }
 
 test "Undo is never offered if a quick key answers before it's due" {
-  tab = open_tab("/")
-  tab.set_frame_rate(1)
-  press_each(tab, ["One foot drags"])
+  tab = start(["One foot drags"])
   always(
     () => not tab.is_visible("Undo"),
     () => {

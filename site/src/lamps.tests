@@ -4,14 +4,14 @@ import test_tabs { css, open_tab }
 test "the words on and beside a lamp are its own fault's" with test_tabs {
   tab = open_tab("/")
   for fault in Fault.all {
-    lamp = ".lamp[aria-label^='{fault.title}']"
+    selector = ".lamp[aria-label^='{fault.title}']"
     row = match fault {
       :hands_crossed => "Both hands"
       :knees_crossed => "Both knees"
       else => fault.strings[0].label
     }
 
-    expect tab.texts(css("li:has({lamp}) .legend")) == [row]
-    expect tab.texts(css(lamp)) == [fault.trouble.name]
+    expect tab.texts(css("li:has({selector}) .legend")) == [row]
+    expect tab.texts(css(selector)) == [fault.trouble.name]
   }
 }

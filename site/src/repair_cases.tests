@@ -1,41 +1,26 @@
 // The owner's eight cases of seeing a repair through.
-import test_tabs { BrowserTab, css, open_tab }
+import test_tabs { BrowserTab, css }
 import ./steps {
-  lamp, lit_lamps, mended, press_each, press_keys, prompt, take_back, take_back_repair, tally,
-  tonight,
+  check_legend, hangs_true, lamp, left_high, lit_lamps, mended, press_each, press_keys, prompt,
+  restring_the_knee, start, take_back, take_back_repair, tally, tonight, warning,
 }
 
 with test_tabs
 
-const hangs_true = "Nothing, he hangs true"
-const left_high = "His left, all the way"
 const sinks = "He sinks, with no nod"
-const warning = "Nothing has looked wrong yet. To be sure:"
-const check = "Before he goes back on"
 const left_step = "Rock the leg bar, raising the end on his left."
-
-fn start(presses: [Str]) -> BrowserTab {
-  tab = open_tab("/")
-  tab.set_frame_rate(1)
-  press_each(tab, presses)
-  tab
-}
-
-fn restring_the_knee() -> BrowserTab {
-  start(["One foot drags", "Neither one", mended(:left_knee_snapped)])
-}
 
 fn shows_no_verdict(tab: BrowserTab) -> Bool {
   legend = prompt(tab)[0]
-  (legend == check or legend.starts_with("Test "))
+  (legend == check_legend or legend.starts_with("Test "))
     and tab.count(css(".repair, .tie, .confirmation, .retries, .flaw")) == 0
     and steps.second_fault_warnings(tab) == 0
 }
 
 test "1: a good repair passes its check, and he's ready once every fault is cleared" {
-  tab = restring_the_knee()
+  tab = start(restring_the_knee)
   expect tally(tab) == "14 of 14 in play" and tab.count(css(".said")) == 0
-  expect prompt(tab)[..2] == [check, left_step]
+  expect prompt(tab)[..2] == [check_legend, left_step]
   expect tonight(tab) == ["Left knee string snapped: Not checked"]
 
   press_each(tab, [left_high])
@@ -53,7 +38,7 @@ test "1: a good repair passes its check, and he's ready once every fault is clea
 }
 
 test "2: a string that's restrung too long fails its check, and is mended again" {
-  tab = restring_the_knee()
+  tab = start(restring_the_knee)
   press_each(tab, ["His left, only a little"])
   expect tonight(tab) == ["Left knee string snapped: Failed its check"]
   expect prompt(tab)[1] == "Left knee string slack"
@@ -77,7 +62,7 @@ test "2: a string that's restrung too long fails its check, and is mended again"
 }
 
 test "3: a second fault is found and mended, and the hand strings aren't blamed" {
-  tab = restring_the_knee()
+  tab = start(restring_the_knee)
   press_each(tab, [left_high, hangs_true, left_high, sinks])
   press_keys(tab, ["m"])
   expect tab.texts(css("summary")) == ["Back string slack", "Back string snapped"]
@@ -102,19 +87,19 @@ test "4: an unclear check ends in the warning, and can be retried" {
   expect tab.is_visible(warning) and tonight(tab) == ["Back string snapped: Not checked"]
 
   press_each(tab, ["Retry nod"])
-  expect prompt(tab)[..2] == [check, "Tip the nose of the control down."]
+  expect prompt(tab)[..2] == [check_legend, "Tip the nose of the control down."]
   press_each(tab, ["He nods"])
   expect prompt(tab)[0] == "Ready to go on" and tonight(tab) == ["Back string snapped: Passed"]
 }
 
 test "5: the check, the later answers and then the repair can be taken back" {
-  tab = restring_the_knee()
+  tab = start(restring_the_knee)
   press_each(tab, [left_high, hangs_true, left_high, "He nods"])
   expect tab.name_of(take_back(:left_step)) == "Take back left step, restores 1"
 
   press_each(tab, [take_back(:left_step)])
   press_keys(tab, ["m"])
-  expect prompt(tab)[..2] == [check, left_step] and lit_lamps(tab) == [:knees_crossed]
+  expect prompt(tab)[..2] == [check_legend, left_step] and lit_lamps(tab) == [:knees_crossed]
   expect shows_no_verdict(tab) and tab.count(take_back_repair()) == 0
 
   press_keys(tab, ["backspace", "backspace", "backspace"])
@@ -140,9 +125,9 @@ test "6: a crossed pair whose right string has snapped is mended in two goes" {
 
 test "7: of two repairs in a row, the first is passed by a later test" {
   tab = start([lamp(:right_hand_snapped), mended(:right_hand_snapped)])
-  expect prompt(tab)[..2] == [check, "Rock the hand bar, raising the end on his right."]
+  expect prompt(tab)[..2] == [check_legend, "Rock the hand bar, raising the end on his right."]
   press_each(tab, [lamp(:head_slack), mended(:head_slack)])
-  expect prompt(tab)[..2] == [check, "Tip the nose of the control up."]
+  expect prompt(tab)[..2] == [check_legend, "Tip the nose of the control up."]
 
   press_each(tab, ["He looks right up"])
   expect tally(tab) == "12 of 14 in play"
@@ -164,13 +149,13 @@ test "a check that's open again with every lamp out isn't taken for a felt strin
   expect prompt(tab)[0] == "Ready to go on"
 
   press_each(tab, [take_back(:look_up)])
-  expect prompt(tab)[0] == check and tally(tab) == "0 of 14 in play"
+  expect prompt(tab)[0] == check_legend and tally(tab) == "0 of 14 in play"
   expect tonight(tab) == ["Head string slack: Passed"] and not tab.screen().contains("feels fine")
   expect tab.texts(css("figcaption")) == ["A sound king does this."]
 }
 
 test "a second fault that shows after a passed check is mended too, and both repairs pass" {
-  tab = restring_the_knee()
+  tab = start(restring_the_knee)
   press_each(tab, [left_high, "One hand hangs low", "His left, only a little"])
   expect prompt(tab)[1] == "Left hand string slack"
 

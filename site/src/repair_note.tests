@@ -1,5 +1,5 @@
 import test_tabs { css, open_tab, wait }
-import ./steps { lamp, mended, press_each, recorded, tally }
+import ./steps { lamp, mended, press_each, recorded, start, tally }
 
 with test_tabs
 
@@ -25,9 +25,7 @@ test "each note of a tie records just its own fault" {
 
 test "any lamp's card records its fault and closes, whether or not the lamp is lit" {
   fault = each(Fault.all)
-  tab = open_tab("/")
-  tab.set_frame_rate(1)
-  press_each(tab, ["One foot drags", lamp(fault), mended(fault)])
+  tab = start(["One foot drags", lamp(fault), mended(fault)])
   expect recorded(tab) == [fault] and tab.count(css("dialog")) == 0
 }
 

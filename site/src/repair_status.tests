@@ -23,7 +23,7 @@ const knee: Event = :mend(:left_knee_snapped)
 const head: Event = :mend(:head_slack)
 const steps_high: Event = :saw(:left_step, :left_high)
 const steps_little: Event = :saw(:left_step, :left_little)
-const hangs_true: Event = :saw(:hang, :hangs_true)
+const hangs_well: Event = :saw(:hang, :hangs_true)
 
 test "a repair's own check passes it, fails it or leaves it unchecked" {
   expect statuses([knee]) == [:not_checked]
@@ -33,20 +33,20 @@ test "a repair's own check passes it, fails it or leaves it unchecked" {
 }
 
 test "a failed check outranks any pass" {
-  expect statuses([knee, hangs_true, steps_little]) == [:failed]
+  expect statuses([knee, hangs_well, steps_little]) == [:failed]
   expect statuses([knee, steps_little, knee, steps_high]) == [:failed, :passed]
 }
 
 test "another test passes it only if he's sound in it, and it would have shown the fault" {
-  expect statuses([knee, :unclear(:left_step), hangs_true]) == [:passed]
+  expect statuses([knee, :unclear(:left_step), hangs_well]) == [:passed]
   expect statuses([knee, :saw(:nod, :nods)]) == [:not_checked]
   expect statuses([knee, :saw(:hang, :head_droops)]) == [:not_checked]
   expect statuses([knee, :saw(:hang, :foot_drags)]) == [:not_checked]
 }
 
 test "answers that a later repair put aside count, but not earlier ones or those taken back" {
-  expect statuses([knee, head, hangs_true, head]) == [:passed, :passed, :not_checked]
-  expect statuses([hangs_true, steps_little, knee]) == [:not_checked]
+  expect statuses([knee, head, hangs_well, head]) == [:passed, :passed, :not_checked]
+  expect statuses([hangs_well, steps_little, knee]) == [:not_checked]
   expect statuses([knee, each(steps_high, steps_little), :take_back(:left_step)]) == [:not_checked]
 }
 

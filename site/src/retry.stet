@@ -115,6 +115,7 @@ pub proof fn a_retry_brings_its_own_test(inquiry: Inquiry, test: Test) {
 // Taking one back leaves its test untried, and all else as it was.
 proof fn an_unclear_answer_counts_for_nothing(inquiry: Inquiry, test: Test) {
   require was_unclear(test, inquiry)
+
   spec after = taken_back(inquiry, test)
   claim after.suspects() == inquiry.suspects() and looks_sound(after) == looks_sound(inquiry)
   claim every other: Test { is_owed(other, after) == is_owed(other, inquiry) }

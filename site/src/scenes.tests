@@ -1,12 +1,10 @@
 // The screens whose light is measured. A page test can't read pixels, so test/light.mjs has these
 // photographed, and measures the pictures.
 import test_tabs { css, open_tab }
-import ./steps { press_each, take_back }
+import ./steps { all_looks_well, lamp, owe_the_nod, press_each, restring_the_knee, take_back }
 
-const lamp = "Left knee string slack: in play"
-const all_looks_well: [Str] = ["Nothing, he hangs true", "He nods", "His left, all the way"]
+const knee_lamp = lamp(:left_knee_slack)
 const restrung = steps.mended(:left_knee_snapped)
-const to_check: [Str] = ["One foot drags", "Neither one", restrung]
 const to_second_check: [Str] = ["One foot drags", "Neither one", restrung, "Neither one", restrung]
 
 const to_ready: [Str] = [
@@ -19,14 +17,6 @@ const to_not_ready: [Str] = [
   "His left, all the way", "I can't tell", "Back string slack: in play", steps.feels_fine,
 ]
 
-const to_owed_test: [Str] = [
-  "Nothing, he hangs true",
-  "Back string slack: in play",
-  steps.feels_fine,
-  "His left, all the way",
-  "His left, all the way",
-]
-
 pub table Scene   | shows: Str          | presses: [Str] {
   question        | "What hangs wrong?" | []
   from_behind     | "Which knee lifts?" | ["From behind", "One foot drags"]
@@ -34,11 +24,11 @@ pub table Scene   | shows: Str          | presses: [Str] {
   tie             | "Retry look up"     | ["His head droops", "I can't tell"]
   no_fit          | "No match"          | ["One foot drags", "His right, all the way"]
   confirming      | "Which hand lifts?" | all_looks_well
-  card            | "Still in play"     | [lamp]
+  card            | "Still in play"     | [knee_lamp]
   toast           | "Answers cleared"   | ["One foot drags", "Start over"]
-  toast_and_card  | "Answers cleared"   | ["One foot drags", "Start over", lamp]
+  toast_and_card  | "Answers cleared"   | ["One foot drags", "Start over", knee_lamp]
   notice          | "couldn't be saved" | ["One foot drags"]
-  notice_and_card | "couldn't be saved" | ["One foot drags", lamp]
+  notice_and_card | "couldn't be saved" | ["One foot drags", knee_lamp]
   hover_and_focus | "Which knee lifts?" | ["One foot drags"]
   held_button     | "Which knee lifts?" | ["One foot drags"]
   selected_text   | "What hangs wrong?" | []
@@ -49,12 +39,12 @@ pub table Scene   | shows: Str          | presses: [Str] {
   ready           | "Ready to go on"    | to_ready
   phone_note      | "I've mended this"  | ["One foot drags", "Neither one"]
   phone_card      | "I've mended this"  | ["Left knee string snapped: in play"]
-  phone_check     | "he goes back on"   | to_check
+  phone_check     | "he goes back on"   | restring_the_knee
   phone_repairs   | "Failed its check"  | to_second_check
-  check_on_side   | "he goes back on"   | to_check
-  phone_feel      | "string feels fine" | [lamp]
+  check_on_side   | "he goes back on"   | restring_the_knee
+  phone_feel      | "string feels fine" | [knee_lamp]
   not_ready       | "Not ready yet"     | to_not_ready
-  owed_test       | "a test to pass"    | to_owed_test
+  owed_test       | "a test to pass"    | owe_the_nod
 }
 
 // The gate also takes these with the dimmer down, and under a high-contrast theme. The page, a card

@@ -1,10 +1,54 @@
 // What the page tests do and read.
 import json
-import test_tabs { BrowserTab, css, wait }
+import test_tabs { BrowserTab, css, open_tab, wait }
 import ./inquiry { Inquiry }
 import ./key { Test }
 import ./rig { Fault, String }
 import ./session
+
+// These are on buttons.
+pub const hangs_true = "Nothing, he hangs true"
+pub const left_high = "His left, all the way"
+pub const cannot_tell = "I can't tell"
+pub const feels_fine = "This string feels fine"
+
+// The page says these.
+pub const warning = "Nothing has looked wrong yet. To be sure:"
+pub const check_legend = "Before he goes back on"
+pub const retry_only = "Only a test where you couldn't tell would narrow it down."
+pub const retry_or_feel = "Retry a test, or feel a string and cross it off on its card."
+pub const owed_reason = "A string that feels fine still has a test to pass."
+
+// A sound king's first answers. They leave just the crossed hand strings, with the warning.
+pub const all_looks_well: [Str] = [hangs_true, "He nods", left_high]
+
+// These find a snapped left knee string and record its repair, which opens its check.
+pub const restring_the_knee: [Str] = ["One foot drags", "Neither one", mended(:left_knee_snapped)]
+
+// These put out every lamp, but only a feel has cleared the back string, so the nod is owed.
+pub const owe_the_nod: [Str] = [hangs_true, lamp(:back_slack), feels_fine, left_high, left_high]
+
+// Opens the page and presses each button. It draws few frames, which makes a test quicker.
+pub fn start(presses: [Str]) -> BrowserTab {
+  tab = open_tab("/")
+  tab.set_frame_rate(1)
+  press_each(tab, presses)
+  tab
+}
+
+// Opens the page in a window of this size, with the drawing held still.
+pub fn open_still(width: Int, height: Int) -> BrowserTab {
+  tab = open_tab("/")
+  tab.resize(width, height)
+  tab.set_reduced_motion(true)
+  tab
+}
+
+// Reloads the page, with this as its saved answers and repairs.
+pub fn load(tab: BrowserTab, saved: Str) {
+  tab.store(:session, "inquiry", saved)
+  tab.reload()
+}
 
 // Presses each button in turn, at a person's pace.
 pub fn press_each(tab: BrowserTab, labels: [Str]) {
@@ -25,11 +69,6 @@ pub fn press_keys(tab: BrowserTab, keys: [Str]) {
 pub fn take_back(test: Test) -> Text {
   css("button[aria-label^='Take back {test.title.lower_ascii()},']")
 }
-
-pub const feels_fine = "This string feels fine"
-pub const retry_only = "Only a test where you couldn't tell would narrow it down."
-pub const retry_or_feel = "Retry a test, or feel a string and cross it off on its card."
-pub const owed_reason = "A string that feels fine still has a test to pass."
 
 pub fn take_back_feel(string: String) -> Text {
   css("button[aria-label^='Take back {string.label.lower_ascii()} string,']")

@@ -1,5 +1,5 @@
 import test_tabs { BrowserTab, css, open_tab }
-import ./steps { press_each }
+import ./steps { press_each, start }
 
 with test_tabs
 
@@ -45,9 +45,7 @@ test "an answer outlasts the dimmer, From behind and a reload" {
 }
 
 test "no setting of either switch changes the answers, as shown or as saved" {
-  tab = open_tab("/")
-  tab.set_frame_rate(1)
-  press_each(tab, ["One foot drags", "I can't tell", "Neither one"][..each(0..=3)])
+  tab = start(["One foot drags", "I can't tell", "Neither one"][..each(0..=3)])
   before = (tab.texts(css(".said")), tab.stored(:session, "inquiry"))
   for brightness in 30..=100 by 5 {
     tab.type("Brightness", "{brightness}")
