@@ -3,7 +3,10 @@ import test_tabs { css, open_tab }
 import ./inquiry { Observation, Inquiry }
 import ./request
 import ./rig
-import ./steps { all_looks_well, lit_lamps, load, mended, open_still, press_each, start, warning }
+import ./steps {
+  all_looks_well, cannot_tell, hangs_true, left_high, lit_lamps, load, mended, open_still,
+  press_each, start, warning,
+}
 
 with test_tabs
 
@@ -262,13 +265,9 @@ test "a tie that has never shown itself has the warning too" {
 }
 
 test "a check takes the place of an open confirming test, for a tie as for a single fault" {
-  (answers, retry) = each(
-    ("I can't tell/His left, all the way/His left, all the way", "Retry nod"),
-    ("He nods/His left, all the way/I can't tell/I can't tell", "Retry left wave"),
-  )
-  tab = start(["Nothing, he hangs true"])
-  press_each(tab, answers.split('/').list())
-  press_each(tab, [retry])
+  to_tie: [Str] = [hangs_true, cannot_tell, left_high, left_high, "Retry nod"]
+  to_fault: [Str] = [hangs_true, "He nods", left_high, cannot_tell, cannot_tell, "Retry left wave"]
+  tab = start(each(to_tie, to_fault))
   expect tab.is_visible(warning) and not tab.is_visible("Before he goes back on")
   press_each(tab, [mended(lit_lamps(tab)[0])])
   expect not tab.is_visible(warning) and tab.is_visible("Before he goes back on")
@@ -342,15 +341,16 @@ test "nobody is told how to mend a sound king before they've seen or heard the w
 }
 
 test "just the verdicts that name a fault or a tie say to record the repair, and only once" {
-  (answers, legend, times) = each(
-    ("One foot drags/Neither one", "Fault found", 1),
-    ("Nothing, he hangs true/He nods/His left, all the way", "Fault found", 1),
-    ("One foot drags/I can't tell/I can't tell/I can't tell", "Too close to call", 1),
-    ("Nothing, he hangs true/He nods/His left, all the way/His left, all the way", "All clear", 0),
-    ("One foot drags/His right, all the way", "No match", 0),
-    ("One foot drags", "Test 2 · Left step", 0),
-  )
-  tab = start(answers.split('/').list())
+  cases: [([Str], Str, Int)] = [
+    (["One foot drags", "Neither one"], "Fault found", 1),
+    (all_looks_well, "Fault found", 1),
+    (["One foot drags", cannot_tell, cannot_tell, cannot_tell], "Too close to call", 1),
+    ([hangs_true, "He nods", left_high, left_high], "All clear", 0),
+    (["One foot drags", "His right, all the way"], "No match", 0),
+    (["One foot drags"], "Test 2 · Left step", 0),
+  ]
+  (answers, legend, times) = each(cases)
+  tab = start(answers)
   expect steps.prompt(tab)[0] == legend and steps.second_fault_warnings(tab) == times
 }
 
@@ -363,25 +363,25 @@ test "answers that disagree name no fault" {
 }
 
 // These were worked out by hand from the stringing plan.
-const trails: [(Str, Str)] = [
-  ("His head droops/Only as far as level", "Head string slack"),
-  ("His head droops/It stays on his chest", "Head string snapped"),
-  ("One hand hangs low/His left, only a little", "Left hand string slack"),
-  ("One hand hangs low/Neither one", "Left hand string snapped"),
-  ("One hand hangs low/His left, all the way/His right, only a little", "Right hand string slack"),
-  ("One hand hangs low/His left, all the way/Neither one", "Right hand string snapped"),
-  ("One foot drags/His left, only a little", "Left knee string slack"),
-  ("One foot drags/Neither one", "Left knee string snapped"),
-  ("One foot drags/His left, all the way/His right, only a little", "Right knee string slack"),
-  ("One foot drags/His left, all the way/Neither one", "Right knee string snapped"),
-  ("Nothing, he hangs true/He nods/His right, all the way", "Knee strings crossed"),
-  ("Nothing, he hangs true/He nods/His left, all the way", "Hand strings crossed"),
+const trails: [([Str], Str)] = [
+  (["His head droops", "Only as far as level"], "Head string slack"),
+  (["His head droops", "It stays on his chest"], "Head string snapped"),
+  (["One hand hangs low", "His left, only a little"], "Left hand string slack"),
+  (["One hand hangs low", "Neither one"], "Left hand string snapped"),
+  (["One hand hangs low", left_high, "His right, only a little"], "Right hand string slack"),
+  (["One hand hangs low", left_high, "Neither one"], "Right hand string snapped"),
+  (["One foot drags", "His left, only a little"], "Left knee string slack"),
+  (["One foot drags", "Neither one"], "Left knee string snapped"),
+  (["One foot drags", left_high, "His right, only a little"], "Right knee string slack"),
+  (["One foot drags", left_high, "Neither one"], "Right knee string snapped"),
+  ([hangs_true, "He nods", "His right, all the way"], "Knee strings crossed"),
+  ([hangs_true, "He nods", left_high], "Hand strings crossed"),
 ]
 
 test "each fault that can be singled out is reached by describing it" {
   (answers, title) = each(trails)
   tab = open_tab("/")
-  press_each(tab, answers.split('/').list())
+  press_each(tab, answers)
   expect steps.prompt(tab)[..2] == ["Fault found", title]
   expect lit_lamps(tab).map(fault => "{fault.title}") == [title]
 }

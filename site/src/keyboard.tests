@@ -118,17 +118,22 @@ test "the keys don't answer from behind a fault's card" {
 }
 
 test "M records the fault of a verdict that names just one, even with the warning" {
-  (keys, fault) = each(("3/4", rig.Fault.left_knee_snapped), ("4/1/1", rig.Fault.hands_crossed))
+  cases: [([Str], rig.Fault)] = [
+    (["3", "4"], :left_knee_snapped),
+    (["4", "1", "1"], :hands_crossed),
+  ]
+  (keys, fault) = each(cases)
   tab = open_tab("/")
-  press_keys(tab, keys.split('/').list())
+  press_keys(tab, keys)
   expect tab.texts(css(".mended kbd")) == ["M"]
   press_keys(tab, ["m", "m"])
   expect steps.recorded(tab) == [fault]
 }
 
 test "M does nothing at a test, a tie, the all clear or no match" {
+  runs: [[Str]] = [["3"], ["4", "2"], ["4", "1", "1", "1"], ["3", "3"]]
   tab = open_tab("/")
-  press_keys(tab, each("3", "4/2", "4/1/1/1", "3/3").split('/').list())
+  press_keys(tab, each(runs))
   press_keys(tab, ["m"])
   expect steps.recorded(tab) == [] and tab.count(css(".mended kbd")) == 0
 }
