@@ -1,16 +1,10 @@
-import ./inquiry { Observation }
 import ./key { look_alike }
+import ./walks { observe }
 
-// Follows the key to its end, for someone who can't tell what happens in the `unclear` tests.
+// Follows just the narrowing tests, for someone who can't tell what happens in the `unclear` ones.
 fn follow(real: Fault, unclear: [Test]) -> Inquiry {
   var inquiry = Inquiry()
-  while next_test(inquiry) is some(test) {
-    inquiry.give(Observation {
-      test,
-      seen: if unclear.has(test) { none } else { sign_of(test, real) },
-    })
-  }
-
+  while next_test(inquiry) is some(test) { inquiry.give(observe(test, real, unclear)) }
   inquiry
 }
 

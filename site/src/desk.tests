@@ -1,12 +1,13 @@
 import json
 import test_tabs { css, open_tab }
-import ./inquiry { Observation, Inquiry }
+import ./inquiry { Inquiry }
 import ./request
 import ./rig
 import ./steps {
   all_looks_well, cannot_tell, hangs_true, left_high, lit_lamps, load, mended, open_still,
   press_each, start, warning,
 }
+import ./walks { subsets, walk }
 
 with test_tabs
 
@@ -143,16 +144,10 @@ test "a tie of just the crossed pairs keeps its warning and retries, and offers 
 fn ties() -> List<Inquiry> {
   var found = Map<List<Fault>, Inquiry>()
   for real in Fault.all {
-    // Each bit says whether one test is unclear.
-    for unclear in 0..(1 << key.Test.all.size) {
+    for unclear in subsets(key.Test.all) {
       var inquiry = Inquiry()
-      while verdict.stage_of(inquiry) is :asking(test, _) {
-        is_clear = (unclear >> Int(test)) % 2 == 0
-        seen = if is_clear { key.sign_of(test, real) } else { none }
-        inquiry.give(Observation { test, seen })
-      }
-
-      if verdict.stage_of(inquiry) is :tied(faults) { found[faults] = inquiry }
+      first = walk(edit inquiry, real, unclear).first_where(it => verdict.stage_of(it) is :tied(_))
+      if first is some(tied) { found[tied.suspects()] = tied }
     }
   }
 
@@ -308,15 +303,11 @@ test "on a phone, the warning on the back string's tie is in sight" {
 // One way to reach each verdict on a sound king that names a fault, whichever tests are unclear.
 fn false_alarms() -> List<Inquiry> {
   var found = Map<(List<Fault>, key.Test?), Inquiry>()
-
-  // Each bit says whether one test is unclear.
-  for unclear in 0..(1 << key.Test.all.size) {
+  for unclear in subsets(key.Test.all) {
     var inquiry = Inquiry()
-    while verdict.open_test(inquiry) is some(test) {
-      is_clear = (unclear >> Int(test)) % 2 == 0
-      inquiry.give(Observation { test, seen: if is_clear { key.sound_sign(test) } else { none } })
-      if verdict.stage_of(inquiry) is :found(_) | :tied(_) {
-        found[(inquiry.suspects(), verdict.open_test(inquiry))] = inquiry
+    for passed in walk(edit inquiry, none, unclear) {
+      if verdict.stage_of(passed) is :found(_) | :tied(_) {
+        found[(passed.suspects(), verdict.open_test(passed))] = passed
       }
     }
   }
