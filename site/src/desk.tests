@@ -5,7 +5,7 @@ import ./request
 import ./rig
 import ./steps {
   all_looks_well, cannot_tell, hangs_true, left_high, lit_lamps, load, mended, open_still,
-  press_each, start, warning,
+  press_each, prompt, start, warning,
 }
 import ./walks { subsets, walk }
 
@@ -375,4 +375,11 @@ test "each fault that can be singled out is reached by describing it" {
   press_each(tab, answers)
   expect steps.prompt(tab)[..2] == ["Fault found", title]
   expect lit_lamps(tab).map(fault => "{fault.title}") == [title]
+}
+
+test "with no repair, a sound king gets the warning and then the plain all clear" {
+  tab = start([hangs_true, "He nods", left_high])
+  expect prompt(tab)[1] == "Hand strings crossed" and tab.is_visible(warning)
+  press_each(tab, [left_high])
+  expect prompt(tab)[0] == "All clear" and not tab.is_visible("Ready to go on")
 }

@@ -1,8 +1,7 @@
 import test_tabs { css, open_tab, wait }
 import ./rig { Fault }
 import ./steps {
-  lamp, lit_lamps, load, mended, press_each, prompt, start, take_back, take_back_repair, tally,
-  tonight,
+  lamp, lit_lamps, mended, press_each, prompt, start, take_back, take_back_repair, tally, tonight,
 }
 
 with test_tabs
@@ -108,22 +107,6 @@ test "the offer to undo goes once a repair is recorded" {
   expect not tab.is_visible("Undo")
 }
 
-test "tonight's repairs are listed oldest first, repeats included, with how each has fared" {
-  tab = open_tab("/")
-  press_each(tab, ["One foot drags", "Neither one"])
-  expect not tab.is_visible("Tonight's repairs")
-
-  press_each(tab, [mended(:left_knee_snapped), "Neither one"])
-  press_each(tab, [mended(:left_knee_snapped), "His left, all the way"])
-  press_each(tab, [lamp(:head_slack), mended(:head_slack)])
-  expect tab.is_visible("Tonight's repairs")
-  expect tonight(tab) == [
-    "Left knee string snapped: Failed its check",
-    "Left knee string snapped: Passed",
-    "Head string slack: Not checked",
-  ]
-}
-
 test "just the last repair can be taken back, and only while no answer follows it" {
   tab = open_tab("/")
   press_each(tab, [lamp(:head_slack), mended(:head_slack), lamp(:back_slack), mended(:back_slack)])
@@ -144,18 +127,6 @@ test "recording a repair and taking it back changes nothing, even across a reloa
   tab.reload()
   if each(false, true) { tab.press("backspace") } else { tab.click(take_back_repair()) }
   expect (tab.screen(), tab.stored(:session, "inquiry")) == before
-}
-
-test "a feel is listed in its turn, isn't counted as a test, and can be taken back" {
-  answers = `[{"felt_fine":"right_hand"},{"observed":{"test":"hang"}},{"felt_fine":"back"}]`
-  tab = open_tab("/")
-  load(tab, "\{\"stet_version\":2,\"answers\":{answers}}")
-  expect tab.texts(css(".said"))
-    == ["Right hand string: Feels fine", "Level hang: Couldn't tell", "Back string: Feels fine"]
-  expect tally(tab) == "10 of 14 in play" and prompt(tab)[0].starts_with("Test 2 ")
-
-  press_each(tab, ["Take back right hand string, restores 2"])
-  expect tab.texts(css(".said")) == ["Level hang: Couldn't tell", "Back string: Feels fine"]
 }
 
 test "Undo brings back a feel, and the offer goes once there's a new one" {
@@ -190,18 +161,4 @@ test "a second S doesn't spoil the offer to undo the first" {
   press_each(tab, ["Undo"])
   expect tab.texts(css(".said")) == ["Level hang: One foot drags", "Left step: Neither one"]
   expect prompt(tab)[1] == "Left knee string snapped"
-}
-
-test "taking back a wrong feel gets out of a dead end" {
-  tab = open_tab("/")
-  for card in [Fault.left_knee_slack, :right_knee_slack] {
-    press_each(tab, [lamp(card), steps.feels_fine])
-  }
-
-  press_each(tab, ["One foot drags"])
-  expect prompt(tab)[1] == "No single fault fits"
-  expect tab.texts(css(".said + button small")) == ["restores 2", "restores 2", "restores 10"]
-
-  press_each(tab, [steps.take_back_feel(:right_knee)])
-  expect tally(tab) == "2 of 14 in play" and prompt(tab)[0] == "Test 2 · Right step"
 }

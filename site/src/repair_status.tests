@@ -1,6 +1,11 @@
+import test_tabs { css, open_tab }
 import ./inquiry { Observation }
 import ./key { Sign, Test }
 import ./rig { String }
+import ./steps {
+  check_legend, hangs_true, lamp, left_high, mended, press_each, press_keys, prompt,
+  restring_the_knee, start, tally, tonight,
+}
 
 type Event = mend(Fault) | saw(Test, Sign) | unclear(Test) | feel(String) | take_back(Test)
 
@@ -59,4 +64,58 @@ test "a later repair's check can pass an earlier repair, but can't fail it" {
 test "a feel doesn't pass a repair, even once it's been put aside" {
   expect statuses([knee, :feel(:left_knee)]) == [:not_checked]
   expect statuses([knee, :feel(:left_knee), head]) == [:not_checked, :not_checked]
+}
+
+test "tonight's repairs are listed oldest first, repeats included, with how each has fared"
+    with test_tabs {
+  tab = open_tab("/")
+  press_each(tab, ["One foot drags", "Neither one"])
+  expect not tab.is_visible("Tonight's repairs")
+
+  press_each(tab, [mended(:left_knee_snapped), "Neither one"])
+  press_each(tab, [mended(:left_knee_snapped), "His left, all the way"])
+  press_each(tab, [lamp(:head_slack), mended(:head_slack)])
+  expect tab.is_visible("Tonight's repairs")
+  expect tonight(tab) == [
+    "Left knee string snapped: Failed its check",
+    "Left knee string snapped: Passed",
+    "Head string slack: Not checked",
+  ]
+}
+
+test "a string that's restrung too long fails its check, and is mended again" with test_tabs {
+  tab = start(restring_the_knee)
+  press_each(tab, ["His left, only a little"])
+  expect tonight(tab) == ["Left knee string snapped: Failed its check"]
+  expect prompt(tab)[1] == "Left knee string slack"
+
+  press_keys(tab, ["m"])
+  press_each(tab, [left_high])
+  both: List<Text> = [
+    "Left knee string snapped: Failed its check",
+    "Left knee string slack: Passed",
+  ]
+  expect tonight(tab) == both
+
+  before = tab.screen()
+  tab.reload()
+  expect tab.screen() == before
+
+  press_each(tab, ["Start over"])
+  expect tonight(tab) == []
+  press_each(tab, ["Undo"])
+  expect tonight(tab) == both and tab.texts(css(".said")) == ["Left step: {left_high}"]
+}
+
+test "of two repairs in a row, the first is passed by a later test" with test_tabs {
+  tab = start([lamp(:right_hand_snapped), mended(:right_hand_snapped)])
+  expect prompt(tab)[..2] == [check_legend, "Rock the hand bar, raising the end on his right."]
+  press_each(tab, [lamp(:head_slack), mended(:head_slack)])
+  expect prompt(tab)[..2] == [check_legend, "Tip the nose of the control up."]
+
+  press_each(tab, ["He looks right up"])
+  expect tally(tab) == "12 of 14 in play"
+  expect tonight(tab) == ["Right hand string snapped: Not checked", "Head string slack: Passed"]
+  press_each(tab, [hangs_true])
+  expect tonight(tab) == ["Right hand string snapped: Passed", "Head string slack: Passed"]
 }

@@ -106,6 +106,13 @@ pub fn second_fault_warnings(tab: BrowserTab) -> Int {
   tab.texts(css("p")).count(line => line == words)
 }
 
+pub fn shows_no_verdict(tab: BrowserTab) -> Bool {
+  legend = prompt(tab)[0]
+  (legend == check_legend or legend.starts_with("Test "))
+    and tab.count(css(".repair, .tie, .confirmation, .retries, .flaw")) == 0
+    and second_fault_warnings(tab) == 0
+}
+
 pub fn number_at(tab: BrowserTab, selector: Str, attribute: Str) -> F64 {
   tab.attribute(css(selector), attribute)?.to_float() else panic("{selector} has no {attribute}")
 }
