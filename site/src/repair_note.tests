@@ -50,6 +50,19 @@ test "a repair outlasts a reload, but a new tab has none" {
   expect recorded(tab) == [:head_slack] and recorded(open_tab("/")) == []
 }
 
+// A crossed pair whose right string has snapped gives these answers too.
+test "a string that seems snapped is felt before it's cut, in case it's whole and crossed" {
+  tab = open_tab("/")
+  press_each(tab, ["One foot drags", "Neither one"])
+  expect steps.prompt(tab)[1] == "Left knee string snapped"
+  expect tab.texts(css(".repair li p"))[..4] == [
+    "Feel up the string from his left knee. If it's whole, cut nothing.",
+    "A whole string that runs to the wrong end of the leg bar, not the end on his left, means a crossed pair.",
+    "Any other whole string is more likely slack.",
+    "If it's broken, cut away both loose ends, so that they can't snag.",
+  ]
+}
+
 test "a snapped string's note opens the card of a likelier fault, and records nothing" {
   tab = open_tab("/")
   press_each(tab, ["His head droops", "It stays on his chest"])

@@ -1,11 +1,25 @@
 // The key finds one fault at a time, so a king who has two is mended in two goes.
 import test_tabs { css }
 import ./steps {
-  hangs_true, left_high, mended, press_each, press_keys, prompt, restring_the_knee,
-  shows_no_verdict, start, tonight,
+  all_looks_well, cannot_tell, hangs_true, left_high, mended, press_each, press_keys, prompt,
+  restring_the_knee, second_fault_warnings, shows_no_verdict, start, tonight,
 }
 
 with test_tabs
+
+test "just the verdicts that name a fault or a tie say to record the repair, and only once" {
+  cases: [([Str], Str, Int)] = [
+    (["One foot drags", "Neither one"], "Fault found", 1),
+    (all_looks_well, "Fault found", 1),
+    (["One foot drags", cannot_tell, cannot_tell, cannot_tell], "Too close to call", 1),
+    ([hangs_true, "He nods", left_high, left_high], "All clear", 0),
+    (["One foot drags", "His right, all the way"], "No match", 0),
+    (["One foot drags"], "Test 2 · Left step", 0),
+  ]
+  (answers, legend, times) = each(cases)
+  tab = start(answers)
+  expect prompt(tab)[0] == legend and second_fault_warnings(tab) == times
+}
 
 test "a second fault is found and mended, and the hand strings aren't blamed" {
   tab = start(restring_the_knee)

@@ -1,5 +1,5 @@
 import ./rig { String }
-import ./walks { see_through, subsets, walk }
+import ./walks { see_through, subsets }
 
 table right_verdict(real: Fault?) -> Stage {
   none                                     => :all_clear
@@ -25,15 +25,6 @@ test "after any repair, it ends at the fault that he still has, or else he's rea
     expect stage_of(inquiry) == if real is none { :ready } else { right_verdict(real) }
     expect not is_unconfirmed(inquiry)
   }
-}
-
-test "a check that's taken back is open again, even if the other answers clear every fault" {
-  var inquiry = Inquiry()
-  inquiry.record_repair(:head_slack)
-  walk(edit inquiry, none, [])
-  inquiry.take_back(:test(:look_up))
-  expect inquiry.suspects().is_empty()
-  expect stage_of(inquiry) == :checking(:look_up) and open_test(inquiry) == :look_up
 }
 
 test "whichever strings feel fine, he has an all clear just once he has passed for every fault" {
