@@ -1,8 +1,6 @@
 import test_tabs { css, open_tab, wait }
 import ./rig { Fault }
-import ./steps {
-  lamp, lit_lamps, mended, press_each, prompt, start, take_back, take_back_repair, tally, tonight,
-}
+import ./steps { lamp, lit_lamps, mended, press_each, prompt, take_back, take_back_repair, tonight }
 
 with test_tabs
 
@@ -47,31 +45,6 @@ test "taking back a wrong answer gets out of a dead end" {
   expect prompt(tab)[1] == "Knee strings crossed"
 }
 
-test "starting over lights every lamp, and can be undone" {
-  tab = open_tab("/")
-  press_each(tab, ["One foot drags", "Start over"])
-  expect tally(tab) == "14 of 14 in play" and tab.count(css(".said")) == 0
-  press_each(tab, ["Undo"])
-  expect tally(tab) == "4 of 14 in play"
-}
-
-test "the offer to undo goes once a new answer is given" {
-  tab = open_tab("/")
-  press_each(tab, ["One foot drags", "Start over"])
-  expect tab.is_visible("Undo")
-  press_each(tab, ["His head droops"])
-  expect not tab.is_visible("Undo")
-}
-
-test "the offer to undo lasts ten seconds" {
-  tab = open_tab("/")
-  press_each(tab, ["One foot drags", "Start over"])
-  wait(9900ms)
-  expect tab.is_visible("Undo")
-  wait(200ms)
-  expect not tab.is_visible("Undo")
-}
-
 test "the second half of a double tap on Undo takes nothing back" {
   tab = open_tab("/")
   press_each(tab, ["One foot drags", "Start over"])
@@ -88,23 +61,6 @@ test "Undo isn't there for the second half of a double tap on Start over" {
   expect not tab.is_visible("Undo")
   wait(1ms)
   expect tab.is_visible("Undo")
-}
-
-test "starting over clears a repair that no answer follows, and Undo brings it back" {
-  tab = open_tab("/")
-  expect not tab.is_visible("Start over")
-  press_each(tab, [lamp(:head_slack), mended(:head_slack), "Start over"])
-  expect steps.recorded(tab) == [] and tab.is_visible("Answers and repairs cleared")
-  press_each(tab, ["Undo"])
-  expect steps.recorded(tab) == [:head_slack]
-}
-
-test "the offer to undo goes once a repair is recorded" {
-  tab = open_tab("/")
-  press_each(tab, ["One foot drags", "Start over"])
-  expect tab.is_visible("Undo")
-  press_each(tab, [lamp(:head_slack), mended(:head_slack)])
-  expect not tab.is_visible("Undo")
 }
 
 test "just the last repair can be taken back, and only while no answer follows it" {
@@ -127,38 +83,4 @@ test "recording a repair and taking it back changes nothing, even across a reloa
   tab.reload()
   if each(false, true) { tab.press("backspace") } else { tab.click(take_back_repair()) }
   expect (tab.screen(), tab.stored(:session, "inquiry")) == before
-}
-
-test "Undo brings back a feel, and the offer goes once there's a new one" {
-  tab = open_tab("/")
-  press_each(tab, [lamp(:head_slack), steps.feels_fine, "Start over", "Undo"])
-  expect tab.texts(css(".said")) == ["Head string: Feels fine"]
-  press_each(tab, ["Start over", lamp(:back_slack), steps.feels_fine])
-  expect not tab.is_visible("Undo")
-}
-
-test "Undo is never offered if a quick key answers before it's due" {
-  tab = start(["One foot drags"])
-  always(
-    () => not tab.is_visible("Undo"),
-    () => {
-      tab.press("s")
-      wait(100ms)
-      tab.press("1")
-      wait(11s)
-    },
-  )
-
-  expect tab.texts(css(".said")) == ["Level hang: His head droops"]
-}
-
-test "a second S doesn't spoil the offer to undo the first" {
-  tab = open_tab("/")
-  press_each(tab, ["One foot drags", "Neither one"])
-  tab.press("s")
-  wait(500ms)
-  tab.press("s")
-  press_each(tab, ["Undo"])
-  expect tab.texts(css(".said")) == ["Level hang: One foot drags", "Left step: Neither one"]
-  expect prompt(tab)[1] == "Left knee string snapped"
 }

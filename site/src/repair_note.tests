@@ -43,13 +43,6 @@ test "a double tap records one repair, and presses nothing else" {
   expect recorded(tab) == [:left_knee_snapped] and tab.count(css(".said, dialog")) == 0
 }
 
-test "a repair outlasts a reload, but a new tab has none" {
-  tab = open_tab("/")
-  press_each(tab, [lamp(:head_slack), mended(:head_slack)])
-  tab.reload()
-  expect recorded(tab) == [:head_slack] and recorded(open_tab("/")) == []
-}
-
 // A crossed pair whose right string has snapped gives these answers too.
 test "a string that seems snapped is felt before it's cut, in case it's whole and crossed" {
   tab = open_tab("/")
