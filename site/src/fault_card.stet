@@ -2,7 +2,7 @@
 import icons { Icon }
 import widgets/dialog
 import ./demonstration { Demonstration }
-import ./key { Test, sign_of, sound_sign }
+import ./key { Test, sign_of }
 import ./repair_note { RepairNote }
 import ./rig { Fault, String }
 import ./session
@@ -50,7 +50,7 @@ view FaultCard(fault: Fault) {
         <h3 class="legend">"Where it should run"</h3>
         for string in fault.strings { <p class="route">"{string.route}."</p> }
         <h3 class="legend">"How it shows"</h3>
-        for test in Test.all if sign_of(test, fault) != sound_sign(test) {
+        for test in Test.all if test.shows(fault) {
           <p class="symptom">
             <span class="muted">"{test.title}: "</span>{sign_of(test, fault).label}
           </p>

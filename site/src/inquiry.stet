@@ -1,7 +1,7 @@
 // The answers and repairs so far, and the suspects that they leave. The suspects aren't kept. They
 // are worked out from the answers each time, so the two can't drift apart.
 import json { Json }
-import ./key { Sign, Test, sign_of, sound_sign }
+import ./key { Sign, Test, sign_of, sound_sign, would_show }
 import ./rig { Fault, String, trouble_with }
 
 // `seen` is none if the puppeteer couldn't tell.
@@ -39,8 +39,17 @@ pub fn Answer.rules_out(self, fault: Fault) -> Bool {
 }
 
 // He did what a sound king does, in a test that would have shown the fault. A feel isn't a test.
-pub fn Answer.is_pass_for(self, fault: Fault) -> Bool {
-  self is :observed(it) and it.rules_out(fault) and not it.looks_wrong()
+// Claims say it this way, and code uses `includes_pass`.
+pub spec fn has_passed(answers: [Answer], fault: Fault) -> Bool {
+  any answer in answers {
+    answer is :observed(it) and it.seen == sound_sign(it.test) and would_show(it.test, fault)
+  }
+}
+
+pub fn includes_pass(answers: [Answer], fault: Fault) -> Bool {
+  claim result == has_passed(answers, fault)
+
+  answers.any(answer => answer is :observed(it) and it.rules_out(fault) and not it.looks_wrong())
 }
 
 // The answer would be right, if he had this fault and no other.

@@ -101,6 +101,18 @@ pub table sign_of(test: Test, fault: Fault) -> Sign {
   _           | _                                        => sound_sign(test)
 }
 
+// The test would tell a king with this fault from a sound one. Claims say it this way, and code
+// uses `shows`, so that one slip can't change both.
+pub spec fn would_show(test: Test, fault: Fault) -> Bool {
+  sign_of(test, fault) != sound_sign(test)
+}
+
+pub fn Test.shows(self, fault: Fault) -> Bool {
+  claim result == would_show(self, fault)
+
+  sign_of(self, fault) != sound_sign(self)
+}
+
 // Whatever is wrong with him, what he does is among the answers on offer.
 claim every test: Test {
   every fault: Fault { test.signs.has(sign_of(test, fault)) }
@@ -116,7 +128,7 @@ claim every test: Test {
 
 // Every fault shows itself in some test.
 claim every fault: Fault {
-  Test.all.any(test => sign_of(test, fault) != sound_sign(test))
+  any test: Test { would_show(test, fault) }
 }
 
 pub fn look_alike(a: Fault, b: Fault) -> Bool {
@@ -133,10 +145,10 @@ claim every a: Fault {
 
 // The test in which a fault stands out best, since the fewest others give the same sign.
 pub fn telltale(fault: Fault) -> Test {
-  claim sign_of(result, fault) != sound_sign(result)
+  claim would_show(result, fault)
 
-  revealing = Test.all.filter(test => sign_of(test, fault) != sound_sign(test))
-  revealing.min_by(test => Fault.all.count(other => sign_of(test, other) == sign_of(test, fault)))
+  showing = Test.all.filter(test => test.shows(fault))
+  showing.min_by(test => Fault.all.count(other => sign_of(test, other) == sign_of(test, fault)))
     else panic("every fault shows in some test")
 }
 
@@ -145,7 +157,7 @@ pub proof fn a_telltale_shows_a_botched_repair() {
   claim every mended: Fault {
     every botched: Fault {
       if mended.strings.all(string => botched.strings.has(string)) {
-        sign_of(telltale(mended), botched) != sound_sign(telltale(mended))
+        would_show(telltale(mended), botched)
       }
     }
   }

@@ -1,13 +1,12 @@
 // The tests that he still has to pass, when only a feel has cleared some fault.
-import ./inquiry { Inquiry, looks_sound }
-import ./key { Test, sign_of, sound_sign }
+import ./inquiry { Inquiry, has_passed, includes_pass, looks_sound }
+import ./key { Test, would_show }
 import ./rig { Fault }
 
 // The test would show a fault for which he hasn't passed one since the last repair.
 pub spec fn is_owed(test: Test, inquiry: Inquiry) -> Bool {
   any fault: Fault {
-    sign_of(test, fault) != sound_sign(test)
-      and (every answer in inquiry.answers { not answer.is_pass_for(fault) })
+    would_show(test, fault) and not has_passed(inquiry.answers, fault)
   }
 }
 
@@ -15,8 +14,8 @@ pub spec fn is_owed(test: Test, inquiry: Inquiry) -> Bool {
 pub fn owed_tests(inquiry: Inquiry) -> List<Test> {
   claim every test: Test { result.has(test) == is_owed(test, inquiry) }
 
-  unpassed = Fault.all.filter(fault => not inquiry.answers.any(answer => answer.is_pass_for(fault)))
-  Test.all.filter(test => unpassed.any(fault => sign_of(test, fault) != sound_sign(test)))
+  unpassed = Fault.all.filter(fault => not includes_pass(inquiry.answers, fault))
+  Test.all.filter(test => unpassed.any(fault => test.shows(fault)))
 }
 
 pub fn next_owed_test(inquiry: Inquiry) -> Test? {

@@ -1,6 +1,6 @@
 // The check, which is the first test after a repair.
 import ./inquiry { Inquiry }
-import ./key { Test, sign_of, sound_sign }
+import ./key { Test, would_show }
 import ./rig { Fault }
 
 // The test that shows whether the last repair has worked, for as long as it has no answer.
@@ -16,7 +16,7 @@ pub fn due_check(inquiry: Inquiry) -> Test? {
   claim if result is some(test) and inquiry.repairs.last() is some(repair) {
     every botched: Fault {
       if repair.fault.strings.all(string => botched.strings.has(string)) {
-        sign_of(test, botched) != sound_sign(test)
+        would_show(test, botched)
       }
     }
   }

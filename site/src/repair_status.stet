@@ -1,6 +1,6 @@
 // How each repair has fared in the tests since it was recorded.
-import ./inquiry { Answer, Inquiry, fits }
-import ./key { sign_of, sound_sign, telltale }
+import ./inquiry { Answer, Inquiry, fits, has_passed, includes_pass }
+import ./key { sound_sign, telltale }
 import ./rig { Fault }
 import ./verdict { stage_of }
 
@@ -8,15 +8,6 @@ pub table Status | label: Str {
   failed         | "Failed its check"
   passed         | "Passed"
   not_checked    | "Not checked"
-}
-
-// He did what a sound king does, in a test that would have shown the fault.
-spec fn has_a_pass(answers: [Answer], fault: Fault) -> Bool {
-  any answer in answers {
-    answer is :observed(it)
-      and it.seen == sound_sign(it.test)
-      and sign_of(it.test, fault) != sound_sign(it.test)
-  }
 }
 
 spec fn has_a_failed_check(answers: [Answer], fault: Fault) -> Bool {
@@ -41,12 +32,12 @@ pub fn status_of(inquiry: Inquiry, place: Int) -> Status {
       has_a_failed_check(inquiry.answers, mended)
     }
 
-  spec has_passed = has_a_pass(inquiry.answers, mended)
+  spec has_passed_since = has_passed(inquiry.answers, mended)
     or (any later in place + 1..inquiry.repairs.size {
-      has_a_pass(inquiry.repairs[later].put_aside, mended)
+      has_passed(inquiry.repairs[later].put_aside, mended)
     })
 
-  claim (result is :passed) == (has_passed and result is not :failed)
+  claim (result is :passed) == (has_passed_since and result is not :failed)
 
   fault = inquiry.repairs[place].fault
   check = telltale(fault)
@@ -56,7 +47,16 @@ pub fn status_of(inquiry: Inquiry, place: Int) -> Status {
   }
 
   for since in place..inquiry.repairs.size {
-    if answers_after(inquiry, since).any(answer => answer.is_pass_for(fault)) { return :passed }
+    invariant every earlier in place..since {
+      not has_passed(answers_after(inquiry, earlier), fault)
+    }
+
+    if includes_pass(answers_after(inquiry, since), fault) { return :passed }
+  }
+
+  prove not has_passed(answers_after(inquiry, inquiry.repairs.size - 1), fault)
+  prove every later in place + 1..inquiry.repairs.size {
+    not has_passed(answers_after(inquiry, later - 1), fault)
   }
 
   :not_checked

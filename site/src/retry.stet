@@ -1,6 +1,6 @@
 // The tests where the puppeteer couldn't tell, and that the page offers again.
 import ./choice { next_test, separates }
-import ./confirming { next_confirming_test, shows_every_suspect, would_confirm }
+import ./confirming { next_confirming_test, shows_every_suspect, would_show_every_suspect }
 import ./inquiry { Inquiry, has_seen_trouble, looks_sound, was_unclear }
 import ./key { Test }
 import ./owed { is_owed, next_owed_test, owed_tests }
@@ -20,7 +20,7 @@ pub fn retries_of(inquiry: Inquiry) -> Retries {
       == (is_unconfirmed(inquiry)
         and open_test(inquiry) is none
         and was_unclear(test, inquiry)
-        and shows_every_suspect(test, inquiry)
+        and would_show_every_suspect(test, inquiry)
         and not result.narrowing.has(test))
   }
 
@@ -51,7 +51,7 @@ pub fn retries_of(inquiry: Inquiry) -> Retries {
 fn confirming_retries(inquiry: Inquiry) -> List<Test> {
   if has_seen_trouble(inquiry) or next_confirming_test(inquiry) is not none { return [] }
   unclear_tests(inquiry)
-    .filter(test => would_confirm(test, inquiry) and not separates(test, inquiry.suspects()))
+    .filter(test => shows_every_suspect(test, inquiry) and not separates(test, inquiry.suspects()))
 }
 
 fn unclear_tests(inquiry: Inquiry) -> List<Test> {
@@ -103,7 +103,7 @@ pub proof fn a_retry_brings_its_own_test(inquiry: Inquiry, test: Test) {
   } else if retries_of(inquiry).confirming.has(test) {
     prove next_test(after) is none
     prove next_confirming_test(inquiry) is none
-    prove shows_every_suspect(test, after)
+    prove would_show_every_suspect(test, after)
     prove next_confirming_test(after) == test
     prove is_unconfirmed(after) or stage_of(after) is :asking(_, _)
   } else {

@@ -1,8 +1,8 @@
 // Where an inquiry has got to: the test that's open, or the verdict.
 import ./choice { next_test, separates }
 import ./confirming { next_confirming_test }
-import ./inquiry { Inquiry, fits, has_seen_trouble, looks_sound, was_unclear }
-import ./key { Test, sign_of, sound_sign }
+import ./inquiry { Inquiry, fits, has_passed, has_seen_trouble, looks_sound, was_unclear }
+import ./key { Test, would_show }
 import ./owed { is_owed, next_owed_test, owed_tests }
 import ./repair_check { due_check }
 import ./rig { Fault }
@@ -104,19 +104,11 @@ pub fn open_test(inquiry: Inquiry) -> Test? {
   if is_unconfirmed(inquiry) { next_confirming_test(inquiry) } else { none }
 }
 
-spec fn has_passed(fault: Fault, inquiry: Inquiry) -> Bool {
-  any answer in inquiry.answers {
-    answer is :observed(it)
-      and it.seen == sound_sign(it.test)
-      and sign_of(it.test, fault) != sound_sign(it.test)
-  }
-}
-
 // The harm to avoid is sending him back on with a fault. Before either all clear, each one has been
 // looked for since the last repair, in a test that would have shown it, and he did what a sound
 // king does. Feeling its string won't do instead.
 pub proof fn the_all_clear_is_earned(inquiry: Inquiry, fault: Fault) {
-  claim if stage_of(inquiry) is :all_clear | :ready { has_passed(fault, inquiry) }
+  claim if stage_of(inquiry) is :all_clear | :ready { has_passed(inquiry.answers, fault) }
 }
 
 // Whatever was skipped or taken back, right answers never end in a verdict that misses his fault.
@@ -135,5 +127,5 @@ pub proof fn right_answers_get_the_right_verdict(inquiry: Inquiry, real: Fault) 
 pub proof fn a_mended_king_is_not_accused_untried(inquiry: Inquiry, fault: Fault, test: Test) {
   require not inquiry.repairs.is_empty() and looks_sound(inquiry)
   require stage_of(inquiry) is :found(_) | :tied(_) and inquiry.suspects().has(fault)
-  claim sign_of(test, fault) == sound_sign(test) or was_unclear(test, inquiry)
+  claim if would_show(test, fault) { was_unclear(test, inquiry) }
 }
