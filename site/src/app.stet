@@ -26,12 +26,14 @@ claim before session.move_to(changed) {
   any request.outcome(was, _) returned made { was == session.current and made == changed }
 }
 
-// The lamps, the drawing and the switches leave it alone, and a card has just two ways to it.
-claim never uses session.carry_out except [
+// Only the keys get round the guard against double taps.
+claim never uses session.carry_out except [keyboard.press, session.tap]
+
+// The lamps, the drawing and the switches leave the inquiry alone. A card has two ways to it.
+claim never uses session.tap except [
   desk.Desk,
   fault_card.feel,
   history.History,
-  keyboard.press,
   repair_note.record,
 ]
 

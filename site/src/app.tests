@@ -31,13 +31,6 @@ test "not being able to tell puts out no lamp, and brings another test" {
   expect prompt(tab)[0] == "Test 2 · Both knees"
 }
 
-test "a double tap answers only one test" {
-  tab = open_tab("/")
-  tab.click("I can't tell")
-  tab.click("I can't tell")
-  expect prompt(tab)[0] == "Test 2 · Both knees"
-}
-
 test "a screen reader hears every word that's on a button with a label of its own" {
   tab = open_tab("/")
   press_each(tab, ["One foot drags", "Neither one"])

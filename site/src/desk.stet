@@ -137,7 +137,7 @@ view RetryRow(tests: [key.Test]) {
   if not tests.is_empty() {
     <div class="retries">
       for test in tests {
-        <button on.click={session.carry_out(:take_back(:test(test)))}>
+        <button on.click={session.tap(:take_back(:test(test)))}>
           "Retry {test.title.lower_ascii()}"
         </button>
       }

@@ -63,4 +63,4 @@ view FaultCard(fault: Fault) {
 }
 
 // A claim in app.stet makes this a card's only way to change the inquiry, apart from its note.
-fn feel(string: String) -> Bool { session.carry_out(:feel(string)) }
+fn feel(string: String) -> Bool { session.tap(:feel(string)) }

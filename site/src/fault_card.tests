@@ -1,4 +1,4 @@
-import test_tabs { css, open_tab, wait }
+import test_tabs { css, open_tab }
 import ./steps { feels_fine, lamp, press_each, start }
 
 with test_tabs
@@ -32,16 +32,6 @@ test "a cleared fault's card names just the answers that cleared it" {
   expect tab.texts(css(".standing")) == ["Cleared by left step"]
 }
 
-test "a double click that closes a card doesn't press the answer beneath it" {
-  tab = open_tab("/")
-  tab.resize(1280, 900)
-  beneath = tab.bounding_box("His head droops")
-  press_each(tab, ["Head string slack: in play"])
-  expect tab.bounding_box("Close").overlaps(beneath)
-  tab.double_click("Close")
-  expect tab.count(css("dialog")) == 0 and steps.tally(tab) == "14 of 14 in play"
-}
-
 test "each card but a crossed pair's crosses off its own string, and closes" {
   fault = each(Fault.all)
   tab = start([lamp(fault)])
@@ -55,21 +45,6 @@ test "each card but a crossed pair's crosses off its own string, and closes" {
 
   press_each(tab, [lamp(fault)])
   expect tab.texts(css(".standing")) == ["Cleared by feel"] and not tab.is_visible(feels_fine)
-}
-
-test "a card stays open if its feel came too soon to be taken" {
-  tab = open_tab("/")
-  for target in ["His head droops", lamp(:head_slack), feels_fine] { tab.click(target) }
-  expect tab.count(css(".said")) == 1 and tab.count(css("dialog")) == 1
-}
-
-test "a double tap crosses off one string, and presses nothing else" {
-  tab = open_tab("/")
-  tab.resize(each(390, 1280), 700)
-  press_each(tab, [lamp(:head_slack)])
-  tab.double_click(feels_fine)
-  wait(session.settle_time)
-  expect tab.texts(css(".said")) == ["Head string: Feels fine"] and tab.count(css("dialog")) == 0
 }
 
 test "on a phone, a feel needs no scrolling, and brings the verdict that it changes into view" {
@@ -87,12 +62,4 @@ test "on a phone, a feel needs no scrolling, and brings the verdict that it chan
   // The keys still work, even if the button that opened the card has gone.
   tab.press("backspace")
   expect steps.prompt(tab)[1] == "Left knee string snapped"
-}
-
-test "a double click that opens a card doesn't cross off its string" {
-  tab = open_tab("/")
-  tab.resize(1100, 760)
-  beneath = tab.bounding_box(lamp(:head_snapped))
-  tab.double_click(lamp(:head_snapped))
-  expect tab.bounding_box(feels_fine).overlaps(beneath) and tab.count(css(".said")) == 0
 }

@@ -1,8 +1,8 @@
 // Presses anything at all, at random. session.tests plays meaningful presses against a model.
 import test_tabs { css, open_tab, wait }
+import ./double_tap { settle_time }
 import ./key
 import ./rig { Fault }
-import ./session
 import ./steps { lit_lamps }
 
 with test_tabs
@@ -13,7 +13,7 @@ test "after any fumbling in the dark, the lamps agree with the answers that are 
   tab.set_frame_rate(4)
   for _ in 0..30 {
     tab.run_random_steps(5)
-    wait(session.settle_time)
+    wait(settle_time)
     tab.press("escape")
     listed = tab.texts(css(".said"))
     expect lit_lamps(tab) == Fault.all.filter(fault => listed.all(line => could_say(fault, line)))

@@ -10,7 +10,7 @@ pub view History() {
     <div class="heading">
       <h3 class="legend">"Your answers"</h3>
       if not session.current.is_fresh() {
-        <button class="ghost" on.click={session.carry_out(:start_over)}>
+        <button class="ghost" on.click={session.tap(:start_over)}>
           <Icon name={icons.rotate_ccw}/>
           "Start over"
         </button>
@@ -47,7 +47,7 @@ view Entry(answer: Answer) {
     </div>
     <button
       aria-label="Take back {@title.lower_ascii()}, {@effect}"
-      on.click={session.carry_out(:take_back(answer.topic()))}
+      on.click={session.tap(:take_back(answer.topic()))}
     >
       "Take back"
       <small>{@effect}</small>
@@ -82,7 +82,7 @@ view RepairEntry(fault: Fault, status: Status, can_take_back: Bool) {
     if can_take_back {
       <button
         aria-label="Take back repair, {fault.title.lower_ascii()}"
-        on.click={session.carry_out(:take_back_repair)}
+        on.click={session.tap(:take_back_repair)}
       >
         "Take back"
         <small>"repair"</small>

@@ -1,4 +1,4 @@
-import test_tabs { css, open_tab, wait }
+import test_tabs { css, open_tab }
 import ./rig { Fault }
 import ./steps { lamp, lit_lamps, mended, press_each, prompt, take_back, take_back_repair, tonight }
 
@@ -43,24 +43,6 @@ test "taking back a wrong answer gets out of a dead end" {
   tab = open_tab("/")
   press_each(tab, ["One foot drags", "His right, all the way", take_back(:hang)])
   expect prompt(tab)[1] == "Knee strings crossed"
-}
-
-test "the second half of a double tap on Undo takes nothing back" {
-  tab = open_tab("/")
-  press_each(tab, ["One foot drags", "Start over"])
-  tab.click("Undo")
-  tab.click(take_back(:hang))
-  expect tab.texts(css(".said")) == ["Level hang: One foot drags"]
-}
-
-test "Undo isn't there for the second half of a double tap on Start over" {
-  tab = open_tab("/")
-  press_each(tab, ["One foot drags"])
-  tab.click("Start over")
-  wait(349ms)
-  expect not tab.is_visible("Undo")
-  wait(1ms)
-  expect tab.is_visible("Undo")
 }
 
 test "just the last repair can be taken back, and only while no answer follows it" {

@@ -60,5 +60,5 @@ pub fn press(event: KeyEvent) {
   // A key that's held down would go on to answer tests that haven't been done.
   if event.repeat { return }
   offered = commands(session.stage, session.open_test)
-  if @listener.press(event, offered) is some(asked) { session.carry_out(asked, is_by_key: true) }
+  if @listener.press(event, offered) is some(asked) { session.carry_out(asked) }
 }

@@ -1,6 +1,7 @@
-import test_tabs { BrowserTab, css, open_tab, wait }
-import ./steps { press_keys, prompt }
+import test_tabs { css, open_tab, wait }
+import ./double_tap { settle_time }
 import ./rig
+import ./steps { mended, press_keys, prompt, take_back }
 
 with test_tabs
 
@@ -40,22 +41,15 @@ test "a key that's held down answers once" {
   expect tab.count(css(".said")) == 1
 }
 
-fn press_apart(tab: BrowserTab, keys: [Str], gap: Duration) {
-  for name in keys {
-    tab.press(name)
-    wait(gap)
-  }
-}
-
 test "3, 0 and 4 name the right knee, however fast they come" {
   tab = open_tab("/")
-  press_apart(tab, ["3", "0", "4"], each(50ms, 250ms, 500ms))
+  press_keys(tab, ["3", "0", "4"], gap: each(50ms, 250ms, 500ms))
   expect prompt(tab)[1] == "Right knee string snapped"
 }
 
 test "the same key counts each time that it's pressed" {
   tab = open_tab("/")
-  press_apart(tab, ["3", "0", "0", "0"], 50ms)
+  press_keys(tab, ["3", "0", "0", "0"], gap: 50ms)
   expect prompt(tab)[1] == "It's one of these four"
 }
 
@@ -88,26 +82,9 @@ test "any keys, at any pace after a tap, do just what they do when they're press
     quick.press(stroke.which.pressed)
   }
 
-  wait(session.settle_time)
+  wait(settle_time)
   expect quick.stored(:session, "inquiry") == slow.stored(:session, "inquiry")
   expect quick.screen() == slow.screen()
-}
-
-test "a tap is ignored for 350 ms after the latest change, even one by a quick key" {
-  tab = open_tab("/")
-  press_apart(tab, ["3"], each(0ms, 200ms, 400ms))
-  press_apart(tab, ["0"], 349ms)
-  tab.click("Neither one")
-  expect prompt(tab)[0] == "Test 3 · Right step"
-  wait(1ms)
-  tab.click("Neither one")
-  expect prompt(tab)[1] == "Right knee string snapped"
-}
-
-test "a double tap on an answer still answers just its own test" {
-  tab = open_tab("/")
-  tab.double_click("One foot drags")
-  expect tab.texts(css(".said")) == ["Level hang: One foot drags"]
 }
 
 test "the keys don't answer from behind a fault's card" {

@@ -37,4 +37,4 @@ pub view RepairNote(fault: Fault, has_key: Bool = false) {
 }
 
 // A claim in app.stet makes this a note's only way to change the inquiry.
-fn record(fault: Fault) -> Bool { session.carry_out(:record_repair(fault)) }
+fn record(fault: Fault) -> Bool { session.tap(:record_repair(fault)) }

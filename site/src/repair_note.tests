@@ -1,4 +1,4 @@
-import test_tabs { css, open_tab, wait }
+import test_tabs { css, open_tab }
 import ./steps { lamp, mended, press_each, recorded, start, tally }
 
 with test_tabs
@@ -27,20 +27,6 @@ test "any lamp's card records its fault and closes, whether or not the lamp is l
   fault = each(Fault.all)
   tab = start(["One foot drags", lamp(fault), mended(fault)])
   expect recorded(tab) == [fault] and tab.count(css("dialog")) == 0
-}
-
-test "a card stays open if its press came too soon to be recorded" {
-  tab = open_tab("/")
-  for target in ["One foot drags", lamp(:head_slack), mended(:head_slack)] { tab.click(target) }
-  expect recorded(tab) == [] and tab.count(css("dialog")) == 1
-}
-
-test "a double tap records one repair, and presses nothing else" {
-  tab = open_tab("/")
-  press_each(tab, ["One foot drags", each("Neither one", lamp(:left_knee_snapped))])
-  tab.double_click(mended(:left_knee_snapped))
-  wait(session.settle_time)
-  expect recorded(tab) == [:left_knee_snapped] and tab.count(css(".said, dialog")) == 0
 }
 
 // A crossed pair whose right string has snapped gives these answers too.

@@ -1,12 +1,10 @@
 // The inquiry that's under way, and all that the page can do to it.
 import storage
 import widgets/toasts
+import ./double_tap
 import ./inquiry { Inquiry }
 import ./request { Request, outcome }
 import ./verdict
-
-// A change puts new buttons under the finger, which the second half of a double tap mustn't press.
-pub const settle_time = 350ms
 
 // The inquiry outlasts a reload, but not its tab, so that another night starts afresh.
 live saved = storage.slot("inquiry", Inquiry(), area: :session)
@@ -16,11 +14,14 @@ pub live suspects = @current.suspects()
 pub live stage = verdict.stage_of(@current)
 pub live open_test = verdict.open_test(@current)
 
-// Returns false if nothing changed. A key needn't wait for the buttons to settle.
-pub fn carry_out(asked: Request, is_by_key: Bool = false) -> ignorable Bool {
+// Buttons ask through this. It returns false if nothing changed, as on a double tap's second half.
+pub fn tap(asked: Request) -> ignorable Bool { not double_tap.is_guard_up() and carry_out(asked) }
+
+// Keys ask directly, since every fresh press of one counts. It returns false if nothing changed.
+pub fn carry_out(asked: Request) -> ignorable Bool {
   before = @current
   changed = outcome(before, asked)
-  if (move_to.running and not is_by_key) or changed == before { return false }
+  if changed == before { return false }
   move_to(changed)
 
   // An offer to undo ends once a new inquiry has begun.
@@ -28,17 +29,17 @@ pub fn carry_out(asked: Request, is_by_key: Bool = false) -> ignorable Bool {
   true
 }
 
-action move_to(changed: Inquiry) {
-  restart if running
-
+fn move_to(changed: Inquiry) {
   @saved.set(changed)
-  await sleep(settle_time)
+  double_tap.raise_guard()
 }
 
 action offer_undo(abandoned: Inquiry) {
   restart if running
 
-  await sleep(settle_time)
+  // The toast's button doesn't go through `tap`, so it stays away until a double tap would be over.
+  await sleep(double_tap.settle_time)
+
   cleared = if abandoned.repairs.is_empty() { "Answers" } else { "Answers and repairs" }
   if await toasts.show_with_button("{cleared} cleared", "Undo") {
     move_to(outcome(@current, :undo(abandoned)))

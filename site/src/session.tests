@@ -1,5 +1,6 @@
 // Plays generated presses on the page and on a plain list, and compares the two after each one.
 import test_tabs { BrowserTab, css, open_tab, wait }
+import ./double_tap { settle_time }
 import ./key { Test }
 import ./motion
 import ./rig { Fault, String }

@@ -1,10 +1,10 @@
 // What the page tests do and read.
 import json
 import test_tabs { BrowserTab, css, open_tab, wait }
+import ./double_tap { settle_time }
 import ./inquiry { Inquiry }
 import ./key { Test }
 import ./rig { Fault, String }
-import ./session
 
 // These are on buttons.
 pub const hangs_true = "Nothing, he hangs true"
@@ -54,14 +54,15 @@ pub fn load(tab: BrowserTab, saved: Str) {
 pub fn press_each(tab: BrowserTab, labels: [Str]) {
   for label in labels {
     tab.click(label)
-    wait(session.settle_time)
+    wait(settle_time)
   }
 }
 
-pub fn press_keys(tab: BrowserTab, keys: [Str]) {
+// `gap` is the wait after each key.
+pub fn press_keys(tab: BrowserTab, keys: [Str], gap: Duration = settle_time) {
   for name in keys {
     tab.press(name)
-    wait(session.settle_time)
+    wait(gap)
   }
 }
 
