@@ -4,6 +4,8 @@ import json { Json }
 import ./key { Sign, Test, sign_of, sound_sign, would_show }
 import ./rig { Fault, String, trouble_with }
 
+part inquiry_saved
+
 // `seen` is none if the puppeteer couldn't tell.
 pub data Observation { test: Test, seen: Sign? }
   where if seen is some(sign) { test.signs.has(sign) }, "must be a sign that its test offers"
@@ -68,13 +70,6 @@ pub type Repair { pub readonly fault: Fault, pub readonly put_aside: List<Answer
     every earlier in 0..later { @put_aside[earlier].topic() != @put_aside[later].topic() }
   }
 
-pub Repair is Json {
-  version = 2
-  fn upgrade(take old: RepairV1) -> Repair {
-    Repair { fault: old.fault, put_aside: old.put_aside.map(it => Answer.observed(it)) }
-  }
-}
-
 // `answers` has only those since the last repair. The oldest repair comes first.
 pub type Inquiry { pub readonly answers: List<Answer>, pub readonly repairs: List<Repair> = [] }
   // No topic has two answers.
@@ -82,30 +77,6 @@ pub type Inquiry { pub readonly answers: List<Answer>, pub readonly repairs: Lis
   claim every later in 0..@answers.size {
     every earlier in 0..later { @answers[earlier].topic() != @answers[later].topic() }
   }
-
-pub Inquiry is Json {
-  is_saved = true
-  version = 2
-  fn upgrade(take old: InquiryV1) -> Inquiry {
-    Inquiry { answers: old.answers.map(it => Answer.observed(it)), repairs: old.repairs }
-  }
-}
-
-// These two are what was saved before there were feels.
-type RepairV1 { fault: Fault, put_aside: List<Observation> }
-  // allow(slow-guard): There are nine tests, so any tenth answer fails this at once.
-  claim every later in 0..@put_aside.size {
-    every earlier in 0..later { @put_aside[earlier].test != @put_aside[later].test }
-  }
-
-type InquiryV1 { answers: List<Observation>, repairs: List<Repair> = [] }
-  // allow(slow-guard): There are nine tests, so any tenth answer fails this at once.
-  claim every later in 0..@answers.size {
-    every earlier in 0..later { @answers[earlier].test != @answers[later].test }
-  }
-
-pub RepairV1 is Json
-pub InquiryV1 is Json
 
 pub fn Inquiry.new() -> Inquiry {
   claim every fault: Fault { result.is_in_play(fault) }
