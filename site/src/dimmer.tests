@@ -1,5 +1,5 @@
-// A finger on the dimmer. These read the layout, so they run in Chromium, with its own slider.
-import test_tabs { BrowserTab, css, open_blank_tab }
+// The tests of a finger read the layout, so they run in Chromium, with its own slider.
+import test_tabs { BrowserTab, css, open_blank_tab, open_tab }
 
 with test_tabs
 
@@ -18,6 +18,12 @@ fn open_on_phone(brightness: Int) -> BrowserTab {
 fn expect_setting(tab: BrowserTab, brightness: Int) {
   expect tab.value(slider) == "{brightness}"
   expect tab.attribute(css(".console"), "style") == "--brightness: {brightness}%;"
+}
+
+test "the dimmer sets the brightness" {
+  tab = open_tab("/")
+  tab.type(slider, "50")
+  expect_setting(tab, 50)
 }
 
 test "a swipe down from the dimmer's right end leaves it alone, and dragging its knob doesn't" {

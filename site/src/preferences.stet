@@ -2,10 +2,13 @@
 import json { Json }
 import storage
 
-// A percentage. The lowest still leaves the dimmer bright enough to find again.
-pub type Brightness = Int where 30 <= it <= 100
+// These are percentages. The lowest still leaves the dimmer bright enough to find again.
+pub const dimmest = 30
+pub const brightest = 100
 
-data Preferences { brightness: Brightness = 100, is_from_behind: Bool = false }
+pub type Brightness = Int where dimmest <= it <= brightest
+
+data Preferences { brightness: Brightness = brightest, is_from_behind: Bool = false }
 Preferences is Json
 
 live saved = storage.slot("preferences", Preferences {})
