@@ -3,7 +3,7 @@ import { spawn, spawnSync } from "node:child_process";
 import { EventEmitter, once } from "node:events";
 import { setTimeout as sleep } from "node:timers/promises";
 
-function findChromium() {
+export function findChromium() {
   const { CHROME, CHROME_PATH } = process.env;
   const names = [CHROME, CHROME_PATH, "chromium", "chromium-browser", "google-chrome", "chrome-headless-shell"];
   const found = names.find((name) => name && spawnSync(name, ["--version"]).status === 0);
