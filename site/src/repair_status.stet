@@ -54,11 +54,6 @@ pub fn status_of(inquiry: Inquiry, place: Int) -> Status {
     if includes_pass(answers_after(inquiry, since), fault) { return :passed }
   }
 
-  prove not has_passed(answers_after(inquiry, inquiry.repairs.size - 1), fault)
-  prove every later in place + 1..inquiry.repairs.size {
-    not has_passed(answers_after(inquiry, later - 1), fault)
-  }
-
   :not_checked
 }
 

@@ -91,24 +91,18 @@ pub proof fn a_retry_brings_its_own_test(inquiry: Inquiry, test: Test) {
   claim was_unclear(test, inquiry)
   claim open_test(taken_back(inquiry, test)) == test
 
-  after = taken_back(inquiry, test)
-  prove was_unclear(test, inquiry)
   an_unclear_answer_counts_for_nothing(inquiry, test)
   prove due_check(inquiry) is none
-  if due_check(after) is not none {
-    prove due_check(after) == test
-  } else if retries_of(inquiry).narrowing.has(test) {
-    prove next_test(after) == test
-    prove stage_of(after) is :asking(_, _)
+  after = taken_back(inquiry, test)
+  if due_check(after) is not none { return }
+
+  // Unless it's the check, it's now the only untried test that serves its purpose.
+  prove if retries_of(inquiry).narrowing.has(test) {
+    next_test(after) == test
   } else if retries_of(inquiry).confirming.has(test) {
-    prove next_test(after) is none
-    prove next_confirming_test(inquiry) is none
-    prove would_show_every_suspect(test, after)
-    prove next_confirming_test(after) == test
-    prove is_unconfirmed(after) or stage_of(after) is :asking(_, _)
+    next_test(after) is none and next_confirming_test(after) == test
   } else {
-    prove next_owed_test(after) == test
-    prove stage_of(after) is :asking(_, _)
+    next_owed_test(after) == test
   }
 }
 
