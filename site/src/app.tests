@@ -1,6 +1,6 @@
 import test_tabs { css, open_tab }
 import ./rig { Fault }
-import ./steps { lit_lamps, press_each, prompt, tally }
+import ./steps { lit_lamps, mended, press_each, prompt, start, tally }
 
 with test_tabs
 
@@ -29,6 +29,25 @@ test "not being able to tell puts out no lamp, and brings another test" {
   press_each(tab, ["I can't tell"])
   expect lit_lamps(tab) == Fault.all
   expect prompt(tab)[0] == "Test 2 · Both knees"
+}
+
+test "README.md's example runs as shown, from the dragging foot to Ready to go on" {
+  rows: [(Str, Str)] = [
+    ("Test 1 · Level hang", "One foot drags"),
+    ("Test 2 · Left step", "Neither one"),
+    ("Fault found", mended(:left_knee_snapped)),
+    ("Before he goes back on", "His left, all the way"),
+    ("Test 2 · Level hang", "Nothing, he hangs true"),
+    ("Test 3 · Left wave", "His left, all the way"),
+    ("Test 4 · Nod", "He nods"),
+  ]
+  tab = start([])
+  for (legend, button) in rows {
+    expect prompt(tab)[0] == legend
+    press_each(tab, [button])
+  }
+
+  expect prompt(tab)[0] == "Ready to go on"
 }
 
 test "a screen reader hears every word that's on a button with a label of its own" {
