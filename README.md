@@ -85,10 +85,15 @@ The page then says "Ready to go on".
 ### Limits
 
 - The plan and the repairs haven't been tried on a real puppet.
-- The key trusts you. One wrong answer or feel can clear the real fault, and a wrong answer to a test can end in "All clear".
-- It finds one fault at a time. With two, it may name one, none, or a string that's whole, and may list a repair that didn't work as "Passed".
+- The key trusts you. One wrong answer or feel can clear the real fault, and a wrong answer to a test can end in "All clear". "Feels fine" has to mean taut as well as whole, which the button doesn't say.
+- It finds one fault at a time. With two, it may name one, none, or a string that's whole, and may list a repair that didn't work as "Passed". Only a verdict warns of a second fault.
+- If he fails again in a later act, Start over clears "Tonight's repairs". Taking back the answers instead keeps the list, but can turn "Passed" into "Not checked".
 - With no signal and no saved copy, you get the browser's error page, which may be white. There's no copy on a first visit, for a second or two after it (longer on a weak signal), or on a hard reload. Keeping one takes https or localhost, service workers and room.
 - The browser drops the copy when you clear the site's data or close a private window. It may when storage is short, or after a week unused in Safari, so open the page with a signal on the day.
+- On a small phone, Undo can lie over "I can't tell" while it's offered. A very narrow window or large type may need scrolling, even sideways.
+- For about half a second after a card opens or closes, a second tap in the same place does nothing.
+- From behind, his head hides the crossing on the card of "Knee strings crossed".
+- If the browser is set to prefer more contrast, its scrollbar can have gray edges that the dimmer doesn't reach.
 
 ## What's proved
 
