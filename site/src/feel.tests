@@ -3,8 +3,8 @@
 import test_tabs { BrowserTab, css, open_tab }
 import ./rig { Fault }
 import ./steps {
-  cannot_tell, feels_fine, hangs_true, lamp, lit_lamps, load, press_each, press_keys, prompt, start,
-  take_back_feel, take_back_repair, tally,
+  cannot_tell, check_legend, feels_fine, hangs_true, lamp, lit_lamps, load, press_each, press_keys,
+  prompt, start, take_back_feel, take_back_repair, tally,
 }
 
 with test_tabs
@@ -108,8 +108,7 @@ test "a repair puts a feel aside, and a feel after it leaves the check open" {
 
   press_each(tab, [lamp(:head_slack), feels_fine])
   expect tally(tab) == "12 of 14 in play" and tab.count(take_back_repair()) == 0
-  expect prompt(tab)[..2]
-    == ["Before he goes back on", "Rock the leg bar, raising the end on his right."]
+  expect prompt(tab)[..2] == [check_legend, "Rock the leg bar, raising the end on his right."]
 
   press_keys(tab, ["backspace", "backspace"])
   expect tab.texts(css(".said"))

@@ -1,6 +1,8 @@
 import test_tabs { css, open_tab }
 import ./rig { Fault }
-import ./steps { lamp, lit_lamps, mended, press_each, prompt, take_back, take_back_repair, tonight }
+import ./steps {
+  check_legend, lamp, lit_lamps, mended, press_each, prompt, take_back, take_back_repair, tonight,
+}
 
 with test_tabs
 
@@ -54,7 +56,7 @@ test "just the last repair can be taken back, and only while no answer follows i
 
   press_each(tab, [take_back(:nod), take_back_repair()])
   expect tonight(tab) == ["Head string slack: Not checked"]
-  expect prompt(tab)[..2] == ["Before he goes back on", "Tip the nose of the control up."]
+  expect prompt(tab)[..2] == [check_legend, "Tip the nose of the control up."]
 }
 
 test "recording a repair and taking it back changes nothing, even across a reload" {

@@ -3,7 +3,8 @@ import test_tabs { BrowserTab, css, open_tab }
 import ./key
 import ./rig { Fault }
 import ./steps {
-  feels_fine, lamp, mended, open_still, owed_reason, press_each, prompt, restring_the_knee, tally,
+  check_legend, feels_fine, lamp, mended, open_still, owed_reason, press_each, prompt,
+  restring_the_knee, tally,
 }
 
 with test_tabs
@@ -82,7 +83,7 @@ test "on a phone held either way, recording a repair from far down the page show
     :back_slack,
   ] {
     press_each(tab, [lamp(fault), mended(fault)])
-    expect prompt(tab)[0] == "Before he goes back on"
+    expect prompt(tab)[0] == check_legend
     expect_test_to_fit(tab, width, height)
   }
 }

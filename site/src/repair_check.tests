@@ -15,14 +15,11 @@ const left_step = "Rock the leg bar, raising the end on his left."
 test "a repair is followed by a test of whether it has worked" {
   tab = open_tab("/")
   press_each(tab, ["One hand hangs low", "His left, all the way", "Neither one"])
-  expect not tab.is_visible("Before he goes back on") and tab.count(css(".thumbnail")) == 0
+  expect not tab.is_visible(check_legend) and tab.count(css(".thumbnail")) == 0
 
   press_each(tab, [mended(:right_hand_snapped)])
-  expect prompt(tab) == [
-    "Before he goes back on",
-    "Rock the hand bar, raising the end on his right.",
-    "Which hand lifts?",
-  ]
+  expect prompt(tab)
+    == [check_legend, "Rock the hand bar, raising the end on his right.", "Which hand lifts?"]
   expect tab.texts(css(".answers button > span")) == [
     "His right, all the way",
     "His right, only a little",
@@ -64,8 +61,7 @@ test "the back string's two notes lead to the same check" {
   expect not snapped.join(" ").contains("cross")
 
   press_each(tab, [mended(each(Fault.back_slack, Fault.back_snapped))])
-  expect prompt(tab)
-    == ["Before he goes back on", "Tip the nose of the control down.", "Does he nod?"]
+  expect prompt(tab) == [check_legend, "Tip the nose of the control down.", "Does he nod?"]
 }
 
 test "in a tie between two strings, the check is for the one that was mended" {
@@ -74,8 +70,7 @@ test "in a tie between two strings, the check is for the one that was mended" {
   expect prompt(tab)[1] == "It's one of these four"
 
   press_each(tab, [css("summary", text: "Right knee string slack"), mended(:right_knee_slack)])
-  expect prompt(tab)[..2]
-    == ["Before he goes back on", "Rock the leg bar, raising the end on his right."]
+  expect prompt(tab)[..2] == [check_legend, "Rock the leg bar, raising the end on his right."]
 }
 
 test "a check is asked even if its test was unclear before the repair" {
@@ -85,16 +80,16 @@ test "a check is asked even if its test was unclear before the repair" {
   expect tab.texts(css(".retries button")) == ["Retry look up"]
 
   press_each(tab, [mended(each(Fault.head_slack, Fault.head_snapped))])
-  expect prompt(tab)[..2] == ["Before he goes back on", "Tip the nose of the control up."]
+  expect prompt(tab)[..2] == [check_legend, "Tip the nose of the control up."]
 }
 
 test "a check takes the place of an open confirming test, for a tie as for a single fault" {
   to_tie: [Str] = [hangs_true, cannot_tell, left_high, left_high, "Retry nod"]
   to_fault: [Str] = [hangs_true, "He nods", left_high, cannot_tell, cannot_tell, "Retry left wave"]
   tab = start(each(to_tie, to_fault))
-  expect tab.is_visible(warning) and not tab.is_visible("Before he goes back on")
+  expect tab.is_visible(warning) and not tab.is_visible(check_legend)
   press_each(tab, [mended(lit_lamps(tab)[0])])
-  expect not tab.is_visible(warning) and tab.is_visible("Before he goes back on")
+  expect not tab.is_visible(warning) and tab.is_visible(check_legend)
 }
 
 test "an unclear check ends in the warning, and can be retried" {

@@ -296,7 +296,7 @@ fn Model.expect_verdict(self, tab: BrowserTab) {
   titles = @named_faults().map(fault => "{fault.title}")
   lines = prompt(tab)
   if @open_check() is some(check) {
-    expect lines[..2] == ["Before he goes back on", key.instruction(check)]
+    expect lines[..2] == [steps.check_legend, key.instruction(check)]
   } else if @is_asking() {
     expect lines[0].starts_with("Test {trials(@said).size + 1} ")
   } else if not @owed().is_empty() {
@@ -321,8 +321,7 @@ fn Model.expect_verdict(self, tab: BrowserTab) {
   expect lines.has(steps.retry_or_feel) == would_a_feel_help
 
   names_faults = not titles.is_empty()
-  expect tab.is_visible("Nothing has looked wrong yet. To be sure:")
-    == (@looks_sound() and names_faults)
+  expect tab.is_visible(steps.warning) == (@looks_sound() and names_faults)
   expect steps.second_fault_warnings(tab) == if names_faults { 1 } else { 0 }
   expect tab.count(css(".repair")) == titles.size
 }
